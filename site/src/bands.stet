@@ -9,8 +9,10 @@ pub const band_centers: [F64; band_count] = [
 
 pub type Band = Int where 0 <= it < band_count
 
+pub type Loss = Int where it >= 0
+
 // How many steps one blurp loses in each band, from the lowest band to the highest.
-pub type Losses = [Int; band_count]
+pub type Losses = [Loss; band_count]
 
 // The losses of several blurps, in the order that they're heard.
 pub type Utterance = List<Losses>

@@ -1,0 +1,62 @@
+// A cautious model of the ear, which decides whether two blurps can be told apart.
+import ./bands { Band, Losses, band_count }
+import ./vowels { Vowel }
+
+// A band that's more than this many steps below the loudest is drowned out, so cutting it further
+// doesn't count as a change.
+const audible_depth = 4
+
+// The balance between two bands has to shift by this many steps, which is 18 dB, to count.
+const clear_shift = 3
+
+// What a listener would write down for one blurp.
+pub type Heard = exactly(Vowel) | nearly(Vowel) | mud
+
+fn least_loss(losses: Losses) -> Int {
+  claim any band in 0..band_count { losses[band] == result }
+  claim every band in 0..band_count { losses[band] >= result }
+
+  losses.min() else panic("a blurp has bands")
+}
+
+// How far a band seems to be below the blurp's loudest.
+fn depth(losses: Losses, band: Band) -> Int {
+  min(losses[band] - least_loss(losses), audible_depth)
+}
+
+pub fn can_tell_apart(first: Losses, second: Losses) -> Bool {
+  shifts = List.filled_by(band_count, band => depth(first, band) - depth(second, band))
+  shifts.any(high => shifts.any(low => high - low >= clear_shift))
+}
+
+pub proof fn loudness_alone_is_not_enough(first: Losses, second: Losses, steps: Int) {
+  require every band in 0..band_count { second[band] == first[band] + steps }
+  claim not can_tell_apart(first, second)
+}
+
+pub proof fn single_steps_are_not_enough(first: Losses, second: Losses) {
+  require every band in 0..band_count { -1 <= first[band] - second[band] <= 1 }
+  claim not can_tell_apart(first, second)
+}
+
+pub fn hear(losses: Losses) -> Heard {
+  nearest = Vowel.all.min_by(vowel => steps_between(losses, vowel.losses)) else return :mud
+  if losses == nearest.losses { return :exactly(nearest) }
+  if can_tell_apart(losses, nearest.losses) { :mud } else { :nearly(nearest) }
+}
+
+pub fn Heard.caption(self) -> Text {
+  match self {
+    :exactly(vowel) => vowel.name
+    :nearly(vowel) => "{vowel.name}-ish"
+    :mud => "blurp"
+  }
+}
+
+// How many steps would have to be added or taken away, over all the bands, to make two blurps
+// equal.
+pub fn steps_between(first: Losses, second: Losses) -> Int {
+  claim (result == 0) == (first == second)
+
+  List.filled_by(band_count, band => (first[band] - second[band]).abs()).sum()
+}
