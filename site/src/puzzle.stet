@@ -1,0 +1,108 @@
+// A puzzle is a word and some lids to say it with. Only a fair one can exist.
+import ./bands { Utterance }
+import ./hearing { can_tell_apart }
+import ./lids { Lid, losses_through }
+import ./vowels { Vowel, Word, pronounce }
+
+// For each lid, how many sectors it's turned by, or none if it's left off the pot.
+pub type Setting = List<Int?>
+
+pub type Puzzle {
+  pub readonly word: Word,
+  pub readonly lids: List<Lid>,
+  pub readonly solution: Setting,
+}
+  claim is_fair(@word, @lids, @solution)
+
+// The solution says the word, and every setting that doesn't say it can be told from it.
+pub spec fn is_fair(word: Word, lids: List<Lid>, solution: Setting) -> Bool {
+  is_setting(solution, lids.size, word.size)
+    and says(stack_for(lids, solution), word)
+    and every setting: Setting {
+      if is_setting(setting, lids.size, word.size) { is_clear_cut(lids, setting, word) }
+    }
+}
+
+pub fn Puzzle.checked(word: Word, lids: List<Lid>, solution: Setting) -> Puzzle? {
+  claim (result is not none) == is_fair(word, lids, solution)
+  claim if result is some(puzzle) {
+    puzzle.word == word and puzzle.lids == lids and puzzle.solution == solution
+  }
+
+  if not is_setting(solution, lids.size, word.size) { return none }
+  if not says(stack_for(lids, solution), word) { return none }
+  if find_near_miss(lids, [], word) is not none { return none }
+  Puzzle { word, lids, solution }
+}
+
+pub fn is_setting(setting: Setting, lid_count: Int, sector_count: Int) -> Bool {
+  setting.size == lid_count and setting.all(place => 0 <= (place else 0) < sector_count)
+}
+
+// The lids that a setting puts on the pot, each turned as it says.
+pub fn stack_for(lids: [Lid], setting: Setting) -> List<Lid> {
+  require setting.size == lids.size
+
+  List.filled_by(lids.size, i => i).filter_map(i => setting[i].map(turn => Lid { ..lids[i], turn }))
+}
+
+pub fn utter(stack: [Lid], blurp_count: Size) -> Utterance {
+  List.filled_by(blurp_count, blurp => losses_through(stack, blurp))
+}
+
+pub fn says(stack: [Lid], word: [Vowel]) -> Bool { utter(stack, word.size) == pronounce(word) }
+
+pub fn is_plainly_wrong(stack: [Lid], word: [Vowel]) -> Bool {
+  claim result == any blurp in 0..word.size {
+    can_tell_apart(losses_through(stack, blurp), word[blurp].losses)
+  }
+
+  for blurp, vowel in word {
+    if can_tell_apart(losses_through(stack, blurp), vowel.losses) { return true }
+  }
+
+  false
+}
+
+fn is_clear_cut(lids: [Lid], setting: Setting, word: [Vowel]) -> Bool {
+  stack = stack_for(lids, setting)
+  is_plainly_wrong(stack, word) or says(stack, word)
+}
+
+spec fn begins_with(setting: Setting, start: Setting) -> Bool {
+  setting.size >= start.size and every i in 0..start.size { setting[i] == start[i] }
+}
+
+// Tries every setting that begins with `start`, and returns one that's wrong but sounds right.
+fn find_near_miss(lids: [Lid], start: Setting, word: [Vowel]) -> Setting? {
+  require start.size <= lids.size and word.size > 0
+  proved require is_setting(start, start.size, word.size)
+  claim if result is some(miss) {
+    is_setting(miss, lids.size, word.size) and not is_clear_cut(lids, miss, word)
+  }
+
+  claim if result is none {
+    every setting: Setting {
+      if is_setting(setting, lids.size, word.size) and begins_with(setting, start) {
+        is_clear_cut(lids, setting, word)
+      }
+    }
+  }
+
+  if start.size == lids.size {
+    return if is_clear_cut(lids, start, word) { none } else { start }
+  }
+
+  if find_near_miss(lids, copy start + [none], word) is some(miss) { return miss }
+  for turn in 0..word.size {
+    invariant every setting: Setting {
+      if is_setting(setting, lids.size, word.size) and begins_with(setting, start) {
+        (setting[start.size] else -1) >= turn or is_clear_cut(lids, setting, word)
+      }
+    }
+
+    if find_near_miss(lids, copy start + [some(turn)], word) is some(miss) { return miss }
+  }
+
+  none
+}
