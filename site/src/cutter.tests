@@ -1,0 +1,56 @@
+// These add up the notches and judge the result by themselves, without the code that they check.
+fn plain_losses(cut: Puzzle, setting: [Int?], blurp: Int) -> List<Int> {
+  var totals = List.filled(8, 0)
+  for i, place in setting {
+    turn = place else continue
+    sector = cut.lids[i].sectors[(blurp - turn + cut.word.size) % cut.word.size]
+    for band in 0..8 { totals[band] += sector[band] }
+  }
+
+  totals
+}
+
+// The most that the balance between two bands is off, in any blurp, or none if nothing's off.
+fn worst_imbalance(cut: Puzzle, setting: [Int?]) -> Int? {
+  var imbalances = List<Int>()
+  for blurp, vowel in cut.word {
+    losses = plain_losses(cut, setting, blurp)
+    errors = List.filled_by(8, band => losses[band] - vowel.losses[band]).sorted()
+    if errors.any(error => error != 0) { imbalances.push(errors[7] - errors[0]) }
+  }
+
+  imbalances.max()
+}
+
+fn setting_number(cut: Puzzle, number: Int) -> List<Int?> {
+  base = cut.word.size + 1
+  digits = List.filled_by(cut.lids.size, i => number / base.pow(i) % base)
+  digits.map(digit => if digit == 0 { none } else { some(digit - 1) })
+}
+
+test "every recipe gives a puzzle of its size, and no wrong setting of it is close" (
+  recipe: Recipe,
+) {
+  set_time_limit(120s)
+  cut = cut_puzzle(recipe) else panic("no fair puzzle was found")
+  expect cut.word == recipe.word
+  expect cut.lids.size == recipe.needed + recipe.spares
+  expect cut.lids.all(lid => lid.sectors.size == recipe.word.size)
+  expect cut.solution.count(place => place is not none) == recipe.needed
+  expect cut.solution.any(place => (place else 0) != 0)
+  expect worst_imbalance(cut, cut.solution) is none
+  for number in 0..(cut.word.size + 1).pow(cut.lids.size) {
+    expect (worst_imbalance(cut, setting_number(cut, number)) else 3) >= 3
+  }
+}
+
+test "a word that repeats one vowel can be cut with the most lids" {
+  word = List.filled(each(2, 5), vowels.Vowel.all[each(0..7)])
+  expect cut_puzzle(Recipe { word, needed: 4, spares: 2, seed: 1 }) is not none
+}
+
+test "a recipe always gives the same lids, and another seed gives others" {
+  recipe = Recipe { word: [:oo, :ah, :ee], needed: 3, spares: 1, seed: 7 }
+  expect cut_puzzle(recipe) == cut_puzzle(recipe)
+  expect cut_puzzle(recipe) != cut_puzzle(Recipe { ..recipe, seed: 8 })
+}
