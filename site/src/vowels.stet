@@ -9,7 +9,7 @@ pub table Vowel | as_in: Str | losses: Losses {
   aa            | "cat"      | [3, 2, 0, 3, 3, 0, 2, 3]
   eh            | "bed"      | [2, 0, 3, 5, 4, 1, 1, 3]
   ee            | "see"      | [0, 4, 6, 6, 6, 4, 1, 1]
-  er            | "her"      | [2, 0, 3, 3, 1, 1, 5, 6]
+  er            | "her"      | [2, 0, 3, 3, 0, 1, 5, 6]
 }
 
 pub const longest_word = 5

@@ -1,0 +1,86 @@
+import ./bands { band_centers }
+import ./lids { Sector }
+import ./vowels { Vowel, pronounce }
+
+const bare: Losses = [0; 8]
+
+// Measures one pitch in a sound, in decibels, with a plain Fourier sum.
+fn level(sound: [F32], hertz: F64) -> F64 {
+  var real = 0.0, imaginary = 0.0
+  for at, sample in sound {
+    angle = tau * hertz * F64(at) / 24_000.0
+    real += F64(sample) * angle.cos()
+    imaginary += F64(sample) * angle.sin()
+  }
+
+  20.0 * real.hypot(imaginary).log10()
+}
+
+fn peak(sound: [F32]) -> F64 { sound.map(sample => F64(sample).abs()).max() else 0.0 }
+
+// The power around one pitch. The window is as wide as the gap between the buzz's harmonics, so
+// that it measures the filter and not where they happen to fall.
+fn power_near(sound: [F32], hertz: Int) -> F64 {
+  math.sum(List.filled_by(22, i => 10.0.pow(level(sound, F64(hertz - 55 + i * 5)) / 10.0)))
+}
+
+// The pitch at which a sound is strongest, within some range.
+fn resonance(sound: [F32], low: Int, high: Int) -> Int {
+  pitches = List.filled_by((high - low) / 25, i => low + i * 25)
+  pitches.max_by(hertz => power_near(sound, hertz)) else 0
+}
+
+test "the sound loses 6 dB for each step, in every band" (notches: Sector) {
+  var losses = bare
+  for band in 0..8 { losses[band] = notches[band] }
+  (open, covered) = (speak([bare]), speak([losses]))
+  for band, hertz in band_centers {
+    lost = level(open, hertz) - level(covered, hertz)
+    expect (lost - 6.02 * F64(losses[band])).abs() < 1.0
+  }
+}
+
+// The ranges are wide enough for the usual measurements of men's vowels in American English.
+test "each vowel is strongest where a voice has its first two resonances" {
+  (vowel, first, second) = each(
+    (Vowel.oo, (230, 380), (680, 1000)),
+    (Vowel.oh, (420, 560), (680, 1000)),
+    (Vowel.ah, (650, 850), (1000, 1350)),
+    (Vowel.aa, (600, 800), (1650, 1950)),
+    (Vowel.eh, (430, 620), (1700, 2000)),
+    (Vowel.ee, (230, 350), (2150, 2500)),
+    (Vowel.er, (420, 540), (1280, 1520)),
+  )
+
+  sound = speak([vowel.losses])
+  expect first.0 <= resonance(sound, 230, 950) <= first.1
+  expect second.0 <= resonance(sound, first.1 + 150, 3500) <= second.1
+}
+
+test "a blurp sounds the same wherever it comes, and is over before the next" {
+  sound = speak(pronounce([:oo, :ah, :ee]))
+  expect sound == speak([Vowel.oo.losses]) + speak([Vowel.ah.losses]) + speak([Vowel.ee.losses])
+  expect sound.size == 3 * 14_880
+  expect peak(sound[13_000..14_880]) == 0.0
+}
+
+test "every vowel is loud enough to hear" {
+  expect peak(speak([Vowel.all[each(0..7)].losses])) > 0.15
+}
+
+test "no sound clips, however deep the cuts" (first: Sector, second: Sector, is_deep: Bool) {
+  var losses = bare
+  for band in 0..8 {
+    losses[band] = first[band] + (if is_deep { 5 * second[band] } else { 0 })
+  }
+
+  expect peak(speak([losses])) < 1.0 and peak(slur([bare, losses])) < 1.0
+}
+
+test "a slurred word goes from its first vowel to its last, without a gap" {
+  sound = slur(pronounce([:ah, :ee]))
+  expect sound.size == 2 * 6240
+  expect resonance(sound[1200..3600], 230, 3500) > 600
+  expect resonance(sound[9000..], 230, 3500) < 400
+  expect peak(sound[6000..6500]) > 0.08
+}
