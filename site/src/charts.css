@@ -1,0 +1,66 @@
+.blurp {
+  display: grid;
+  grid-template-columns: minmax(0, 1fr);
+  align-content: space-between;
+  margin-block: 0;
+  border-radius: 12px;
+  background: var(--well);
+  outline: 2px solid transparent;
+  transition: outline-color 0.15s, background 0.3s;
+  container-type: inline-size;
+}
+
+.blurp.matched { background: color-mix(in oklab, var(--target) 14%, var(--well)); }
+
+figcaption, .verdict {
+  display: flex;
+  align-items: baseline;
+  justify-content: space-between;
+  margin: 0;
+  padding: 4px 10px;
+  white-space: nowrap;
+}
+
+figcaption b { font: 700 1.6rem/1.2 var(--font-heading); color: var(--target); }
+small { font-size: 0.75rem; color: var(--muted-foreground); }
+q { font: italic 1rem/1.4 var(--font-heading); }
+.matched .verdict * { color: var(--target); }
+
+@container (width < 150px) {
+  figcaption, .verdict { flex-direction: column; align-items: center; padding-inline: 0; }
+}
+
+svg { display: block; width: 100%; height: clamp(80px, 15vh, 170px); }
+path { fill: none; vector-effect: non-scaling-stroke; transition: d 0.3s; }
+.rule { stroke: #ffffff12; }
+.target-area { fill: var(--target); opacity: 0.2; }
+.target { stroke: var(--target); stroke-width: 2; }
+.attempt { stroke: var(--attempt); stroke-width: 2.5; }
+
+g, .to-cut { color: var(--target); }
+.short { color: var(--short); }
+.over { color: var(--over); }
+.gap { stroke: currentColor; stroke-width: 3; }
+.short .gap { stroke-width: 1.5; stroke-dasharray: 2 3; }
+.dot { stroke: currentColor; stroke-width: 7; stroke-linecap: round; }
+
+.legend {
+  display: grid;
+  gap: 4px 14px;
+  align-content: center;
+  margin: 0;
+  padding: 0;
+  list-style: none;
+  font-size: 0.8rem;
+}
+
+.legend li { display: flex; align-items: center; gap: 8px; margin: 0; }
+.legend i { width: 20px; border-top: 3px solid; }
+.key-target { height: 11px; color: var(--target); background: rgb(from var(--target) r g b / 0.25); }
+.key-attempt { color: var(--attempt); }
+.legend .key-short { color: var(--short); border-top-style: dotted; }
+.key-over { color: var(--over); }
+
+@media (width < 700px) {
+  .legend { display: flex; flex-wrap: wrap; }
+}

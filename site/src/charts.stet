@@ -1,0 +1,71 @@
+// A chart for each blurp, with what the mud says drawn over what it should say.
+import ./bands { Losses }
+import ./hearing { hear, steps_between }
+import ./outlines { area_under, band_x, chart_height, chart_width, curve, loss_y }
+import ./play
+import ./vowels { Vowel }
+
+pub view Charts() {
+  <section class="charts ledger" aria-label="Blurps">
+    <Legend/>
+    <div class="blurps">
+      for i, vowel in play.word key i { <Blurp vowel={vowel} losses={play.attempt[i]}/> }
+    </div>
+  </section>
+}
+
+view Legend() {
+  <ul class="legend">
+    <li><i class="key-target"></i>"The target"</li>
+    <li><i class="key-attempt"></i>"Your mud"</li>
+    <li><i class="key-short"></i>"Steps still to cut"</li>
+    <li><i class="key-over"></i>"Cut too deep"</li>
+    <li class="muted">"Low pitches are on the left."</li>
+  </ul>
+}
+
+view Blurp(vowel: Vowel, losses: Losses) {
+  live steps_off = steps_between(losses, vowel.losses)
+
+  <figure class="blurp" class.matched={@steps_off == 0}>
+    <figcaption><b>{vowel.name}</b> <small>"as in {vowel.as_in}"</small></figcaption>
+    <Curves vowel={vowel} losses={losses}/>
+    <p class="verdict">
+      <q>{hear(losses).caption()}</q>
+      <small>
+        if @steps_off == 0 { "just right" } else { "{@steps_off.with_noun("step", "steps")} off" }
+      </small>
+    </p>
+  </figure>
+}
+
+view Curves(vowel: Vowel, losses: Losses) {
+  <svg
+    viewBox="0 0 {chart_width} {chart_height}"
+    preserveAspectRatio="none"
+    role="img"
+    aria-label="From low to high, the target cuts {in_words(vowel.losses)}. The lids cut {in_words(losses)}."
+  >
+    for step in 0..=7 { <path class="rule" d="M 0 {loss_y(step)} H {chart_width}"/> }
+    <path class="target-area" d={area_under(vowel.losses)}/>
+    <path class="target" d={curve(vowel.losses)}/>
+    <path class="attempt" d={curve(losses)}/>
+    for band, loss in losses key band {
+      wanted = vowel.losses[band]
+      <g class.short={loss < wanted} class.over={loss > wanted}>
+        <path class="gap" d="M {band_x(band)} {loss_y(wanted)} V {loss_y(loss)}"/>
+        <path class="dot" d="M {band_x(band)} {loss_y(loss)} h 0.01"/>
+      </g>
+    }
+  </svg>
+  <div class="digits to-cut" aria-hidden="true">
+    for band, loss in losses key band {
+      left = vowel.losses[band] - loss
+      <span class.short={left > 0} class.over={left < 0}>
+        if left == 0 { "·" } else { "{left}" }
+      </span>
+    }
+  </div>
+}
+
+fn in_words(losses: Losses) -> Text { losses.map(loss => "{loss}").join(", ") }
