@@ -1,7 +1,8 @@
 import ./charts { Charts }
+import ./rack { Rack }
 
 view Page() {
   <div class="app dark">
-    <main class="bench"><Charts/></main>
+    <main class="bench"><Charts/><Rack/></main>
   </div>
 }

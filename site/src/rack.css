@@ -1,0 +1,65 @@
+.rack { display: grid; grid-template-columns: minmax(0, 1fr); }
+
+h2 {
+  margin: 0 0 4px;
+  font: 600 0.72rem var(--font-sans);
+  letter-spacing: 0.1em;
+  text-transform: uppercase;
+  color: var(--muted-foreground);
+}
+
+/* An empty list keeps some height, so that a lid can be dropped in it. */
+.rack :global(ul) { grid-area: 2 / 1; min-height: 40px; gap: 4px; margin: 0; padding: 0; }
+
+/* A row has no padding at its sides, so that its columns line up with the charts. */
+.rack :global(.sortable-row) {
+  position: relative;
+  padding: 5px 0 3px;
+  border: 0;
+  border-radius: 12px;
+  background: var(--well);
+}
+
+.on-shelf :global(.sortable-row) { background: #231b1d; }
+.rack :global(.sortable-handle) { position: absolute; top: 8px; left: 0; width: 26px; height: 46px; }
+
+.vacant {
+  grid-area: 2 / 1;
+  display: grid;
+  place-items: center;
+  margin: 0;
+  border: 1px dashed #ffffff30;
+  border-radius: 12px;
+  font-size: 0.85rem;
+  color: var(--muted-foreground);
+  pointer-events: none;
+}
+
+.lid { flex: 1; align-items: center; }
+
+.controls {
+  display: grid;
+  grid-template-columns: auto 1fr;
+  gap: 0 10px;
+  align-items: center;
+  padding-left: 26px;
+}
+
+.dial { grid-row: span 2; width: 56px; height: 56px; cursor: pointer; }
+.controls b { font: 700 0.9rem var(--font-heading); }
+.buttons { display: flex; gap: 3px; color: var(--foreground); }
+.toggle { width: 3.5rem; padding-inline: 0; }
+.on-shelf .toggle { border-color: var(--primary); color: var(--primary-text); }
+
+.sector { container-type: inline-size; }
+.sector svg { display: block; width: 100%; height: 36px; border-radius: 3px; background: #0003; }
+.sector path { fill: currentColor; transition: d 0.3s; }
+.uncut { opacity: 0.35; }
+.on-shelf .sector svg { opacity: 0.5; }
+
+@media (width < 700px) {
+  .controls { grid-template-columns: auto 1fr auto; padding-right: 6px; }
+  .dial { grid-row: auto; width: 44px; height: 44px; }
+  .buttons button { min-width: 42px; height: 38px; }
+  .sector svg { height: 28px; }
+}

@@ -1,0 +1,26 @@
+// Helpers that read the page's figures back, for the page tests.
+import test_tabs { BrowserTab, css, open_tab }
+
+// This puzzle is "oo ah ee". Its solution has Copper turned twice, Straw as it is and Plum turned
+// once, and Cobalt is a spare.
+pub fn open_puzzle() -> BrowserTab { open_tab("/") }
+
+pub fn solve(tab: BrowserTab) {
+  for label in [
+    "Stack Copper", "Turn Copper left", "Stack Straw", "Stack Plum", "Turn Plum right",
+  ] {
+    tab.click(label)
+  }
+}
+
+pub fn on_pot(tab: BrowserTab) -> List<Text> { tab.texts(css(".on-pot .lid b")) }
+
+pub fn on_shelf(tab: BrowserTab) -> List<Text> { tab.texts(css(".on-shelf .lid b")) }
+
+pub fn verdicts(tab: BrowserTab) -> List<Text> { tab.texts(css(".verdict small")) }
+
+// The notches that a lid shows under each blurp.
+pub fn notches(tab: BrowserTab, glaze: Str) -> List<Text> {
+  digits = tab.texts(css(".lid-{glaze} .digits span"))
+  List.filled_by(digits.size / 8, i => digits[i * 8..i * 8 + 8].join(""))
+}
