@@ -18,8 +18,6 @@
 
 body { background: var(--night); }
 
-.bench { display: grid; grid-template-columns: minmax(0, 1fr); align-content: start; gap: 10px; }
-
 /* The charts and every lid share these columns, so that a band can be added up by looking down. */
 .ledger { display: grid; grid-template-columns: var(--gutter) minmax(0, 1fr); }
 .blurps { display: grid; grid-auto-flow: column; grid-auto-columns: minmax(0, 1fr); }

@@ -1,8 +1,8 @@
-import ./charts { Charts }
-import ./rack { Rack }
+import ./bench { Bench }
+import ./speaker { Speaker, WebAudio }
+
+with Speaker = WebAudio {}
 
 view Page() {
-  <div class="app dark">
-    <main class="bench"><Charts/><Rack/></main>
-  </div>
+  <main class="app dark"><Bench/></main>
 }

@@ -10,6 +10,8 @@
   container-type: inline-size;
 }
 
+.blurp.sounding { outline-color: var(--attempt); }
+.hearing-target .sounding { outline-color: var(--target); }
 .blurp.matched { background: color-mix(in oklab, var(--target) 14%, var(--well)); }
 
 figcaption, .verdict {

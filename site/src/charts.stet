@@ -4,12 +4,19 @@ import ./hearing { hear, steps_between }
 import ./outlines { area_under, band_x, chart_height, chart_width, curve, loss_y }
 import ./play
 import ./vowels { Vowel }
+import ./voice
 
 pub view Charts() {
-  <section class="charts ledger" aria-label="Blurps">
+  <section
+    class="charts ledger"
+    class.hearing-target={voice.is_saying(:target)}
+    aria-label="Blurps"
+  >
     <Legend/>
     <div class="blurps">
-      for i, vowel in play.word key i { <Blurp vowel={vowel} losses={play.attempt[i]}/> }
+      for i, vowel in play.word key i {
+        <Blurp vowel={vowel} losses={play.attempt[i]} is_sounding={voice.sounding?.blurp == i}/>
+      }
     </div>
   </section>
 }
@@ -24,10 +31,10 @@ view Legend() {
   </ul>
 }
 
-view Blurp(vowel: Vowel, losses: Losses) {
+view Blurp(vowel: Vowel, losses: Losses, is_sounding: Bool) {
   live steps_off = steps_between(losses, vowel.losses)
 
-  <figure class="blurp" class.matched={@steps_off == 0}>
+  <figure class="blurp" class.matched={@steps_off == 0} class.sounding={is_sounding}>
     <figcaption><b>{vowel.name}</b> <small>"as in {vowel.as_in}"</small></figcaption>
     <Curves vowel={vowel} losses={losses}/>
     <p class="verdict">

@@ -1,0 +1,20 @@
+.bench {
+  display: grid;
+  grid-template-columns: minmax(0, 1fr);
+  align-content: start;
+  gap: 12px;
+  width: 100%;
+  max-width: 1150px;
+  margin-inline: auto;
+  padding: 16px 22px;
+}
+
+.toolbar, .aids { display: flex; flex-wrap: wrap; align-items: center; gap: 8px; }
+.aids { margin-left: auto; gap: 4px 12px; }
+.hear-target { border-color: var(--target); color: var(--target); }
+
+@media (width < 700px) {
+  .bench { padding-inline: 10px; }
+  .toolbar > button { flex: 1; }
+  .aids { width: 100%; justify-content: space-between; gap: 4px; }
+}

@@ -1,0 +1,50 @@
+// Plays the synthesizer's sounds, and keeps track of which blurp is being heard.
+import ./bands { Losses, Utterance }
+import ./speaker { Speaker }
+import ./synth
+
+// The player gets this long to make another move before the mud answers.
+const pause_after_move = 350ms
+
+// The target and the attempt are said a blurp at a time, and the word is a right attempt's vowels
+// run together.
+pub type Part = target | attempt | word
+
+pub data Sounding { part: Part, blurp: Int, losses: Losses }
+
+pub var sounding: Sounding? = none
+pub var is_muted = false
+pub var has_no_audio = false
+
+pub fn is_saying(part: Part) -> Bool { @sounding?.part == part }
+
+// Says the blurps once for each of `parts`, and cuts off whatever was being said.
+pub action say(blurps: Utterance, parts: List<Part>, after_move: Bool = false) {
+  restart if running
+
+  @has_no_audio = not Speaker.wake()
+  fall_silent()
+  if after_move { await sleep(pause_after_move) }
+  for part in parts {
+    if not @is_muted {
+      Speaker.play(if part == :word { synth.slur(blurps) } else { synth.speak(blurps) })
+    }
+
+    for blurp, losses in blurps {
+      @sounding = Sounding { part, blurp, losses }
+      await sleep(if part == :word { synth.slurred_beat } else { synth.beat })
+    }
+  }
+
+  @sounding = none
+}
+
+pub fn toggle_mute() {
+  @is_muted = not @is_muted
+  Speaker.hush()
+}
+
+fn fall_silent() {
+  Speaker.hush()
+  @sounding = none
+}
