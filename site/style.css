@@ -16,7 +16,13 @@
   --gutter: 216px;
 }
 
-body { background: var(--night); }
+body, .app { background: var(--night); }
+
+.app { display: grid; grid-template-columns: clamp(300px, 32vw, 640px) minmax(0, 1fr); }
+
+@media (width < 1000px) {
+  .app { grid-template-columns: minmax(0, 1fr); }
+}
 
 /* The charts and every lid share these columns, so that a band can be added up by looking down. */
 .ledger { display: grid; grid-template-columns: var(--gutter) minmax(0, 1fr); }

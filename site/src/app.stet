@@ -1,8 +1,9 @@
 import ./bench { Bench }
+import ./scene { Scene }
 import ./speaker { Speaker, WebAudio }
 
 with Speaker = WebAudio {}
 
 view Page() {
-  <main class="app dark"><Bench/></main>
+  <main class="app dark"><Scene/><Bench/></main>
 }

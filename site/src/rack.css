@@ -54,7 +54,7 @@ h2 {
 .sector { container-type: inline-size; }
 .sector svg { display: block; width: 100%; height: 36px; border-radius: 3px; background: #0003; }
 .sector path { fill: currentColor; transition: d 0.3s; }
-.uncut { opacity: 0.35; }
+.uncut { opacity: 0.45; }
 .on-shelf .sector svg { opacity: 0.5; }
 
 @media (width < 700px) {

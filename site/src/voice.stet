@@ -13,8 +13,15 @@ pub type Part = target | attempt | word
 pub data Sounding { part: Part, blurp: Int, losses: Losses }
 
 pub var sounding: Sounding? = none
+
+// The stack goes once round for each utterance, and this counts them.
+pub var laps = 0
+
 pub var is_muted = false
 pub var has_no_audio = false
+
+// What the mud itself is saying, as opposed to the frog, who says the target.
+pub live mud_sounding: Sounding? = if is_saying(:target) { none } else { @sounding }
 
 pub fn is_saying(part: Part) -> Bool { @sounding?.part == part }
 
@@ -34,6 +41,8 @@ pub action say(blurps: Utterance, parts: List<Part>, after_move: Bool = false) {
       @sounding = Sounding { part, blurp, losses }
       await sleep(if part == :word { synth.slurred_beat } else { synth.beat })
     }
+
+    if part != :target { @laps += 1 }
   }
 
   @sounding = none

@@ -1,0 +1,82 @@
+// The picture of the pot, with the stack of lids turning above it.
+import ./hearing { hear }
+import ./lids { Lid }
+import ./play
+import ./pot { Pot }
+import ./scenery { Frog, Scenery }
+import ./voice
+import ./wheels { Wheel, glaze_of }
+
+const lowest_lid_y = 326
+const lid_spacing = 28
+
+pub view Scene() {
+  live stack = play.game.on_pot().reversed()
+  live heard = voice.mud_sounding.map(sounding => hear(sounding.losses))
+  live spindle_top = lowest_lid_y - lid_spacing * play.game.positions.size - 6
+
+  <div class="scene">
+    <svg
+      viewBox="0 40 400 550"
+      preserveAspectRatio="xMidYMax meet"
+      role="img"
+      aria-label="A mud pot with {@stack.size.with_noun("lid", "lids")} on it"
+    >
+      <Scenery/>
+      <Pot heard={@heard} is_happy={play.is_solved}/>
+      <Frog is_speaking={voice.is_saying(:target)}/>
+      <path class="spindle" d="M 200 392 V {@spindle_top}"/>
+      for level, id in @stack key id {
+        <StackedLid id={id} y={lowest_lid_y - lid_spacing * level} spindle_top={@spindle_top}/>
+      }
+      <circle class="knob" cx="200" cy={@spindle_top} r="9"/>
+      if voice.sounding is some(sounding) {
+        <Speech key={sounding.blurp} sounding={sounding} y={@spindle_top - 48}/>
+      }
+    </svg>
+  </div>
+}
+
+view StackedLid(id: Int, y: Int, spindle_top: Int) {
+  live lid = play.game.lid(id)
+
+  // The whole stack moves on by a sector for each blurp, to bring that blurp's sector to the front.
+  live blurps_said = voice.laps * @lid.sectors.size + (voice.mud_sounding?.blurp else 0)
+
+  <g
+    class="stacked stacked-{glaze_of(id).name}"
+    style.color={glaze_of(id).color}
+    style.translate="200px {y}px"
+  >
+    <g class="underside" transform="translate(0 7)">
+      <Tilted lid={@lid} clicks={@lid.turn - @blurps_said}/>
+    </g>
+    <Tilted lid={@lid} clicks={@lid.turn - @blurps_said}/>
+  </g>
+  <path class="spindle" d="M 200 {y - 2} V {spindle_top}"/>
+}
+
+view Tilted(lid: Lid, clicks: Int) {
+  <g transform="scale(1.3 0.48) rotate(180)"><Wheel lid={lid} clicks={clicks}/></g>
+}
+
+view Speech(sounding: voice.Sounding, y: Int) {
+  live caption = hear(sounding.losses).caption()
+
+  if sounding.part == :target {
+    <g class="speech from-frog" transform="translate(46 478)"><Balloon text={@caption}/></g>
+  } else {
+    <circle class="puff" cx="200" cy="390" r="20"/>
+    <g class="speech from-mud" transform="translate(200 {y})"><Balloon text={@caption}/></g>
+  }
+}
+
+view Balloon(text: Str) {
+  live half_width = 20 + 10 * text.char_count()
+
+  <g class="balloon">
+    <rect x={-@half_width} y="-27" width={2 * @half_width} height="52" rx="26"/>
+    <path d="M -9 24 L 0 37 L 9 24"/>
+    <text y="9">{text}</text>
+  </g>
+}
