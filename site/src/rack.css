@@ -51,6 +51,7 @@ h2 {
 .toggle { width: 3.5rem; padding-inline: 0; }
 .on-shelf .toggle { border-color: var(--primary); color: var(--primary-text); }
 
+.rim { cursor: ew-resize; user-select: none; touch-action: pan-y pinch-zoom; }
 .sector { container-type: inline-size; }
 .sector svg { display: block; width: 100%; height: 36px; border-radius: 3px; background: #0003; }
 .sector path { fill: currentColor; transition: d 0.3s; }

@@ -5,9 +5,11 @@ import ./lids { Lid }
 import ./outlines { chart_width, strip, strip_height }
 import ./play
 import ./wheels { Wheel, glaze_of }
+import ./spinning
 
 const pot_list = 0
 const shelf_list = 1
+const longest_stride = 120.0
 
 pub view Rack() {
   live lists: List<List<Int>> = [play.game.on_pot(), play.game.on_shelf()]
@@ -70,7 +72,7 @@ view LidRow(id: Int) {
         </button>
       </div>
     </div>
-    <Rim lid={@lid}/>
+    <Rim id={id} lid={@lid}/>
   </div>
 }
 
@@ -81,8 +83,18 @@ fn toggle(id: Int) {
 }
 
 // A lid's rim, rolled out so that each sector lies under the blurp that passes through it.
-view Rim(lid: Lid) {
-  <div class="blurps rim">
+view Rim(id: Int, lid: Lid) {
+  <div
+    class="blurps rim"
+    on.pointerdown={spinning.grab(
+      id,
+      event,
+      min(event.width / F64(lid.sectors.size), longest_stride),
+    )}
+    on.pointermove={spinning.follow(event)}
+    on.pointerup={spinning.let_go()}
+    on.pointercancel={spinning.let_go()}
+  >
     for blurp in 0..lid.sectors.size {
       sector = lid.sector_for(blurp)
       <div class="sector">

@@ -1,9 +1,9 @@
 .scene { position: sticky; top: 0; height: 100dvh; user-select: none; }
-svg { display: block; width: 100%; height: 100%; }
+svg { display: block; width: 100%; height: 100%; touch-action: pan-y pinch-zoom; }
 
 .spindle { stroke: #3b2a2c; stroke-width: 8; stroke-linecap: round; pointer-events: none; }
 .knob { fill: #f0c27a; }
-.stacked { transition: translate 0.3s; animation: land 0.35s ease-out; }
+.stacked { transition: translate 0.3s; animation: land 0.35s ease-out; cursor: ew-resize; }
 
 /* This is the lid's own color, in shadow. */
 .underside { color: color-mix(in oklab, currentColor 55%, #1a0c10); }

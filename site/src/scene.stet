@@ -6,9 +6,13 @@ import ./pot { Pot }
 import ./scenery { Frog, Scenery }
 import ./voice
 import ./wheels { Wheel, glaze_of }
+import ./spinning
 
 const lowest_lid_y = 326
 const lid_spacing = 28
+
+// A lid is held by its near edge, which goes left as the lid turns clockwise.
+const drag_stride = -70.0
 
 pub view Scene() {
   live stack = play.game.on_pot().reversed()
@@ -47,6 +51,10 @@ view StackedLid(id: Int, y: Int, spindle_top: Int) {
     class="stacked stacked-{glaze_of(id).name}"
     style.color={glaze_of(id).color}
     style.translate="200px {y}px"
+    on.pointerdown={spinning.grab(id, event, drag_stride)}
+    on.pointermove={spinning.follow(event)}
+    on.pointerup={spinning.let_go()}
+    on.pointercancel={spinning.let_go()}
   >
     <g class="underside" transform="translate(0 7)">
       <Tilted lid={@lid} clicks={@lid.turn - @blurps_said}/>

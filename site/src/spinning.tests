@@ -1,0 +1,45 @@
+import test_tabs { css, wait }
+import ./reading { notches, on_shelf, open_puzzle }
+
+with test_tabs
+
+const unturned = "00202010"
+const turned_right = "32000000"
+const turned_left = "00032003"
+
+test "a rim follows a drag a sector at a time, until it's let go" {
+  tab = open_puzzle()
+  rim = css(".lid-copper .rim")
+  tab.point_at(rim, 200.0, 20.0)
+  tab.pointer_down()
+  for (x, expected) in [(240.0, unturned), (320.0, turned_right), (80.0, turned_left)] {
+    tab.point_at(rim, x, 20.0)
+    expect notches(tab, "copper")[0] == expected
+  }
+
+  tab.pointer_up()
+  tab.point_at(rim, 200.0, 20.0)
+  expect notches(tab, "copper")[0] == turned_left
+  expect on_shelf(tab) == ["Copper", "Cobalt", "Straw", "Plum"]
+}
+
+test "a lid in the picture turns with its near edge" {
+  tab = open_puzzle()
+  tab.click("Stack Copper")
+  wait(1s)
+  tab.point_at(css(".scene svg"), 230.0, 340.0)
+  tab.pointer_down()
+  tab.point_at(css(".scene svg"), 160.0, 340.0)
+  tab.pointer_up()
+  expect notches(tab, "copper")[0] == turned_right
+}
+
+test "a touch that's interrupted lets go of the lid" {
+  tab = open_puzzle()
+  rim = css(".lid-copper .rim")
+  tab.finger_down(rim, 100.0, 20.0)
+  tab.finger_move(rim, 220.0, 20.0)
+  tab.cancel_touch()
+  tab.point_at(rim, 340.0, 20.0)
+  expect notches(tab, "copper")[0] == turned_right
+}
