@@ -1,17 +1,18 @@
 .bench {
-  display: grid;
-  grid-template-columns: minmax(0, 1fr);
-  align-content: start;
+  display: flex;
+  flex-direction: column;
   gap: 12px;
   width: 100%;
   max-width: 1150px;
   margin-inline: auto;
-  padding: 16px 22px;
+  padding: 16px 22px 4px;
 }
 
 .toolbar, .aids { display: flex; flex-wrap: wrap; align-items: center; gap: 8px; }
 .aids { margin-left: auto; gap: 4px 12px; }
 .hear-target { border-color: var(--target); color: var(--target); }
+
+.outcome { position: sticky; bottom: 10px; z-index: 3; }
 
 @media (width < 700px) {
   .bench { padding-inline: 10px; }

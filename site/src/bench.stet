@@ -1,12 +1,20 @@
 // The side of the page where the work is done.
 import icons { Icon }
 import ./charts { Charts }
+import ./heading { Heading }
+import ./victory { Victory }
 import ./play
 import ./rack { Rack }
 import ./voice
 
 pub view Bench() {
   <div class="bench">
+    if play.has_bad_link {
+      <p class="alert warning" role="alert">
+        "That link isn't one of the mud's puzzles, so here's a lesson."
+      </p>
+    }
+    <Heading/>
     <Toolbar/>
     if voice.has_no_audio {
       <p class="alert warning" role="alert">
@@ -15,6 +23,9 @@ pub view Bench() {
     }
     <Charts/>
     <Rack/>
+    <div class="outcome" role="status">
+      if play.is_solved { <Victory/> }
+    </div>
   </div>
 }
 

@@ -1,16 +1,41 @@
 // The puzzle that's being played, and the moves that the player can make.
+import router
 import ./board { Board }
-import ./cutter { Recipe, cut_puzzle }
+import ./challenges { Challenge, read_code }
+import ./cutter { cut_puzzle }
+import ./lessons { Lesson }
+import ./spinning
 import ./voice
 import ./vowels
 
-const recipe = Recipe { word: [:oo, :ah, :ee], needed: 3, spares: 1, seed: 7 }
+// This is the lesson to play when the address names no puzzle.
+const home = Lesson.why
 
-pub var game = Board(cut_puzzle(recipe) else panic("no fair puzzle was found"))
+live code = router.query("puzzle")
+live linked = read_code(@code else "")
+live wanted: Challenge = @linked else :lesson(home)
+pub live has_bad_link = @code is not none and @linked is none
+
+pub var challenge = @wanted
+pub var game = deal(@challenge)
 
 pub live word = @game.puzzle.word
 pub live attempt = @game.attempt()
 pub live is_solved = @game.is_solved()
+
+task follow_address {
+  restart on @wanted
+
+  if @wanted == @challenge { return }
+  voice.stop()
+  spinning.let_go()
+  @challenge = @wanted
+  @game = deal(@wanted)
+}
+
+fn deal(chosen: Challenge) -> Board {
+  Board(cut_puzzle(chosen.recipe()) else panic("no fair puzzle was found"))
+}
 
 pub fn turn(id: Int, clicks: Int) {
   @game.turn(id, clicks)

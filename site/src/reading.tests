@@ -3,7 +3,7 @@ import test_tabs { BrowserTab, css, open_tab }
 
 // This puzzle is "oo ah ee". Its solution has Copper turned twice, Straw as it is and Plum turned
 // once, and Cobalt is a spare.
-pub fn open_puzzle() -> BrowserTab { open_tab("/") }
+pub fn open_puzzle() -> BrowserTab { open_tab("/?puzzle=oo-ah-ee.3.1.7") }
 
 pub fn solve(tab: BrowserTab) {
   for label in [

@@ -20,6 +20,7 @@ pub view Scene() {
   live spindle_top = lowest_lid_y - lid_spacing * play.game.positions.size - 6
 
   <div class="scene">
+    <h1>"Teach the " <em>"Mud"</em> " to Talk"</h1>
     <svg
       viewBox="0 40 400 550"
       preserveAspectRatio="xMidYMax meet"

@@ -48,6 +48,11 @@ pub action say(blurps: Utterance, parts: List<Part>, after_move: Bool = false) {
   @sounding = none
 }
 
+pub fn stop() {
+  say.stop()
+  fall_silent()
+}
+
 pub fn toggle_mute() {
   @is_muted = not @is_muted
   Speaker.hush()

@@ -1,0 +1,41 @@
+// Which puzzle to play, and the code that names it in a link.
+import ./cutter { NeededCount, Recipe, SpareCount }
+import ./lessons { Lesson }
+import ./vowels { Vowel, Word, spell }
+
+pub type Challenge = lesson(Lesson) | custom(Recipe)
+
+pub fn Challenge.recipe(self) -> Recipe {
+  match self {
+    :lesson(lesson) => lesson.recipe()
+    :custom(recipe) => recipe
+  }
+}
+
+// A lesson's code is its number, and any other is a recipe, such as "oo-ah-ee.3.1.7".
+pub fn Challenge.code(self) -> Text {
+  match self {
+    :lesson(lesson) => "{lesson.number()}"
+    :custom(recipe) => "{spell(recipe.word, "-")}.{recipe.needed}.{recipe.spares}.{recipe.seed}"
+  }
+}
+
+pub fn Challenge.link(self) -> Href { "?puzzle={@code()}" }
+
+pub fn read_code(code: Str) -> Challenge? {
+  [word, needed, spares, seed] = code.split('.').list()
+    else return :lesson(try Lesson.all.first_where(lesson => "{lesson.number()}" == code))
+
+  :custom(Recipe {
+    word: try read_word(word),
+    needed: try NeededCount.of(try needed.to_int()),
+    spares: try SpareCount.of(try spares.to_int()),
+    seed: try seed.to_int(),
+  })
+}
+
+fn read_word(text: Str) -> Word? {
+  var word = List<Vowel>()
+  for name in text.split('-') { word.push(try Vowel.from_name(name)) }
+  Word.of(word)
+}

@@ -1,0 +1,59 @@
+import test_tabs { css, open_tab, role, wait }
+import ./reading { notches, on_pot, on_shelf, open_puzzle, solve }
+
+with test_tabs
+
+test "the first lesson is solved by stacking its lid and turning it, and leads to the second" {
+  tab = open_tab("/")
+  expect tab.texts(css("header h2")) == ["Make it say oo, ah, ee"]
+  tab.click("Stack Copper")
+  expect tab.count(css(".victory")) == 0
+  while notches(tab, "copper")[0] != "03256666" { tab.click("Turn Copper right") }
+  expect tab.texts(css(".victory q")) == ["Why?"]
+
+  tab.click("Next lesson")
+  expect tab.address() == "/?puzzle=2"
+  expect tab.texts(css(".blurp b")) == ["oo", "ee"]
+  expect on_pot(tab) == [] and on_shelf(tab) == ["Copper", "Cobalt"]
+
+  // The last lesson's word doesn't play on over this one.
+  wait(500ms)
+  expect tab.count(css(".victory")) == 0 and tab.count(css(".speech")) == 0
+  tab.back()
+  expect on_shelf(tab) == ["Copper"]
+}
+
+test "a spare lid on top of the solution spoils it" {
+  tab = open_puzzle()
+  expect tab.texts(css(".kicker"))[0].lower_ascii() == "a made-up word · use 3 of the 4 lids"
+  solve(tab)
+  expect tab.texts(css(".victory q")) == ["oo-ah-ee"]
+  tab.click("Stack Cobalt")
+  expect tab.count(css(".victory")) == 0
+}
+
+test "a smaller lesson can be chosen while a larger puzzle is still speaking" {
+  tab = open_puzzle()
+  solve(tab)
+  wait(1700ms)
+  tab.click("Lessons")
+  tab.click(css(".lessons a", showing: "Lesson 2 · 2 lids"))
+  expect tab.count(role(:dialog)) == 0
+  expect tab.texts(css(".kicker"))[0].lower_ascii() == "lesson 2 of 12 · use 2 lids"
+  expect tab.count(css(".stacked")) == 0
+}
+
+test "choosing the lesson that's open keeps its lids where they are" {
+  tab = open_tab("/?puzzle=2")
+  tab.click("Stack Cobalt")
+  tab.click("Lessons")
+  tab.click(css(".lessons a[aria-current]"))
+  expect tab.count(role(:dialog)) == 0 and on_pot(tab) == ["Cobalt"]
+}
+
+test "a damaged link says so, and opens a lesson" {
+  tab = open_tab("/?puzzle=oo-ah.9.9.9")
+  expect tab.texts(role(:alert))
+    == ["That link isn't one of the mud's puzzles, so here's a lesson."]
+  expect on_shelf(tab) == ["Copper"]
+}

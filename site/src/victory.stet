@@ -1,0 +1,26 @@
+// What's shown while the mud is saying the word right.
+import icons { Icon }
+import ./challenges { Challenge }
+import ./lessons { Lesson }
+import ./play
+import ./voice
+import ./vowels { spell }
+
+pub view Victory() {
+  live lesson: Lesson? = if play.challenge is :lesson(current) { current } else { none }
+  live phrase: Text = if @lesson is some(lesson) { lesson.phrase } else { spell(play.word, "-") }
+
+  <div class="victory">
+    <div class="words">
+      <h2>"It speaks! " <q>{@phrase}</q></h2>
+    </div>
+    <button on.click={voice.say(play.attempt, [:word])}>
+      <Icon name={icons.play}/>"Say it again"
+    </button>
+    if @lesson?.next() is some(next) {
+      <a class="button primary" href={Challenge.lesson(next).link()}>
+        "Next lesson" <Icon name={icons.arrow_right}/>
+      </a>
+    }
+  </div>
+}
