@@ -14,6 +14,14 @@
 
 .outcome { position: sticky; bottom: 10px; z-index: 3; }
 
+.hint-note {
+  margin: 0;
+  padding: 8px 14px;
+  border: 1px solid var(--short);
+  border-radius: 12px;
+  background: #3d2e1c;
+}
+
 @media (width < 700px) {
   .bench { padding-inline: 10px; }
   .toolbar > button { flex: 1; }

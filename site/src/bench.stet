@@ -6,6 +6,7 @@ import ./victory { Victory }
 import ./play
 import ./rack { Rack }
 import ./voice
+import ./wheels
 
 pub view Bench() {
   <div class="bench">
@@ -24,7 +25,7 @@ pub view Bench() {
     <Charts/>
     <Rack/>
     <div class="outcome" role="status">
-      if play.is_solved { <Victory/> }
+      if play.is_solved { <Victory/> } else if play.hinted_lid is some(id) { <HintNote id={id}/> }
     </div>
   </div>
 }
@@ -36,6 +37,18 @@ view Toolbar() {
     </button>
     <button on.click={play.say_attempt()}><Icon name={icons.play}/>"Hear the mud"</button>
     <div class="aids">
+      <button class="ghost" disabled={play.is_solved} on.click={play.hint()}>
+        <Icon name={icons.lightbulb}/>"Hint"
+      </button>
+      <label>
+        <input
+          type="checkbox"
+          role="switch"
+          checked={play.shows_curves}
+          on.change={play.toggle_curves()}
+        />
+        "Curves"
+      </label>
       <label>
         <input
           type="checkbox"
@@ -47,4 +60,16 @@ view Toolbar() {
       </label>
     </div>
   </div>
+}
+
+view HintNote(id: Int) {
+  live name = wheels.glaze_of(id).title
+
+  <p class="hint-note">
+    if play.game.positions[id].is_on_pot {
+      "{@name} goes on the pot, turned just like this."
+    } else {
+      "{@name} is a spare, so leave it on the shelf."
+    }
+  </p>
 }

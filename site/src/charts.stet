@@ -12,7 +12,13 @@ pub view Charts() {
     class.hearing-target={voice.is_saying(:target)}
     aria-label="Blurps"
   >
-    <Legend/>
+    if play.shows_curves {
+      <Legend/>
+    } else {
+      <p class="legend muted">
+        "You're playing by ear. Listen to each blurp, and compare it with the frog's."
+      </p>
+    }
     <div class="blurps">
       for i, vowel in play.word key i {
         <Blurp vowel={vowel} losses={play.attempt[i]} is_sounding={voice.sounding?.blurp == i}/>
@@ -36,12 +42,16 @@ view Blurp(vowel: Vowel, losses: Losses, is_sounding: Bool) {
 
   <figure class="blurp" class.matched={@steps_off == 0} class.sounding={is_sounding}>
     <figcaption><b>{vowel.name}</b> <small>"as in {vowel.as_in}"</small></figcaption>
-    <Curves vowel={vowel} losses={losses}/>
+    if play.shows_curves { <Curves vowel={vowel} losses={losses}/> }
     <p class="verdict">
       <q>{hear(losses).caption()}</q>
-      <small>
-        if @steps_off == 0 { "just right" } else { "{@steps_off.with_noun("step", "steps")} off" }
-      </small>
+      if @steps_off == 0 {
+        <small>"just right"</small>
+      } else if play.shows_curves {
+        <small>"{@steps_off.with_noun("step", "steps")} off"</small>
+      } else {
+        <small>"not yet"</small>
+      }
     </p>
   </figure>
 }

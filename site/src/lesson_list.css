@@ -24,3 +24,4 @@ a:hover { border-color: #ffffff50; }
 a[aria-current] { border-color: var(--short); }
 b { font: 700 1rem var(--font-heading); }
 small { color: var(--muted-foreground); }
+.stars { color: var(--short); }

@@ -1,5 +1,6 @@
 import ./challenges { Challenge }
 import ./lessons { Lesson }
+import ./medals { Medal }
 import ./play
 import ./vowels { spell }
 
@@ -17,8 +18,21 @@ pub view LessonList(on.choose) {
             "Lesson {lesson.number()} · {(lesson.needed + lesson.spares).with_noun("lid", "lids")}"
           </small>
           <b>{spell(lesson.word, " ")}</b>
+          if play.progress.medal(lesson) is some(medal) {
+            <span class="result"><Stars medal={medal}/>" " <q>{lesson.phrase}</q></span>
+          } else {
+            <span class="muted">"Not yet said"</span>
+          }
         </a>
       </li>
     }
   </ol>
+}
+
+pub view Stars(medal: Medal) {
+  live count = Int(medal) + 1
+
+  <span class="stars" role="img" aria-label="{@count} of {Medal.all.size} stars">
+    {"★".repeat(@count) + "☆".repeat(Medal.all.size - @count)}
+  </span>
 }

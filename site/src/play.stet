@@ -1,5 +1,7 @@
 // The puzzle that's being played, and the moves that the player can make.
 import router
+import storage
+import ./medals { Help, Medal, Progress }
 import ./board { Board }
 import ./challenges { Challenge, read_code }
 import ./cutter { cut_puzzle }
@@ -8,16 +10,29 @@ import ./spinning
 import ./voice
 import ./vowels
 
-// This is the lesson to play when the address names no puzzle.
-const home = Lesson.why
+live saved_progress = storage.slot("progress", Progress {})
+live saved_curves = storage.slot("curves", true)
+pub live progress = @saved_progress.value
+pub live shows_curves = @saved_curves.value
+
+// This is the lesson to play when the address names no puzzle. It's chosen once, so that it doesn't
+// move on at the moment that it's solved.
+var home = @progress.first_unsolved() else Lesson.why
 
 live code = router.query("puzzle")
 live linked = read_code(@code else "")
-live wanted: Challenge = @linked else :lesson(home)
+live wanted: Challenge = @linked else :lesson(@home)
 pub live has_bad_link = @code is not none and @linked is none
 
 pub var challenge = @wanted
 pub var game = deal(@challenge)
+var help = Help {}
+
+// The medal for this puzzle, which is settled when it's first solved.
+pub var earned: Medal? = none
+
+// The lid that a hint has just placed.
+pub var hinted_lid: Int? = none
 
 pub live word = @game.puzzle.word
 pub live attempt = @game.attempt()
@@ -31,6 +46,9 @@ task follow_address {
   spinning.let_go()
   @challenge = @wanted
   @game = deal(@wanted)
+  @help = Help {}
+  @earned = none
+  @hinted_lid = none
 }
 
 fn deal(chosen: Challenge) -> Board {
@@ -39,17 +57,45 @@ fn deal(chosen: Challenge) -> Board {
 
 pub fn turn(id: Int, clicks: Int) {
   @game.turn(id, clicks)
-  if @game.positions[id].is_on_pot { answer_move() }
+  note_move()
+  if @game.positions[id].is_on_pot { say_attempt(after_move: true) }
 }
 
 pub fn toggle(id: Int) {
   @game.toggle(id)
-  answer_move()
+  note_move()
+  say_attempt(after_move: true)
 }
 
 pub fn move(id: Int, is_on_pot: Bool, above: Int?) {
   @game.move(id, is_on_pot, above)
-  answer_move()
+  note_move()
+  say_attempt(after_move: true)
+}
+
+pub fn hint() {
+  id = @game.hint() else return
+  @help.had_hint = true
+  note_move()
+  @hinted_lid = id
+  say_attempt(after_move: true)
+}
+
+fn note_move() {
+  @hinted_lid = none
+  if @shows_curves { @help.had_curves = true }
+  if not @is_solved or @earned is not none { return }
+
+  medal = @help.medal()
+  @earned = medal
+  :lesson(lesson) = @challenge else return
+  @saved_progress.change(it => it.award(lesson, medal))
+}
+
+pub fn toggle_curves() {
+  // A peek between two moves counts as help too.
+  if not @game.on_pot().is_empty() { @help.had_curves = true }
+  @saved_curves.set(not @shows_curves)
 }
 
 pub fn say_target() { voice.say(vowels.pronounce(@word), [:target]) }
@@ -61,5 +107,3 @@ pub fn say_attempt(after_move: Bool = false) {
     after_move: after_move,
   )
 }
-
-fn answer_move() { say_attempt(after_move: true) }

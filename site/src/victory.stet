@@ -2,6 +2,7 @@
 import icons { Icon }
 import ./challenges { Challenge }
 import ./lessons { Lesson }
+import ./lesson_list { Stars }
 import ./play
 import ./voice
 import ./vowels { spell }
@@ -13,6 +14,7 @@ pub view Victory() {
   <div class="victory">
     <div class="words">
       <h2>"It speaks! " <q>{@phrase}</q></h2>
+      if play.earned is some(medal) { <p><Stars medal={medal}/>" {medal.title}"</p> }
     </div>
     <button on.click={voice.say(play.attempt, [:word])}>
       <Icon name={icons.play}/>"Say it again"
