@@ -1,3 +1,4 @@
+import widgets/toasts
 import ./bench { Bench }
 import ./scene { Scene }
 import ./speaker { Speaker, WebAudio }
@@ -9,5 +10,6 @@ view Page() {
   <main class="app dark">
     <Scene key={play.challenge.code()}/>
     <Bench key={play.challenge.code()}/>
+    <toasts.ToastList/>
   </main>
 }

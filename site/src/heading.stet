@@ -1,6 +1,10 @@
 // Says what this puzzle asks for, and leads to the others.
+import browser
 import icons { Icon }
+import router
 import widgets/dialog
+import widgets/toasts
+import ./word_maker { WordMaker }
 import ./lesson_list { LessonList }
 import ./lessons { Lesson, tip_for }
 import ./play
@@ -8,6 +12,7 @@ import ./vowels { spell }
 
 table Panel | title: Str {
   lessons   | "Lessons"
+  own_word  | "Your own word"
 }
 
 pub view Heading() {
@@ -20,9 +25,24 @@ pub view Heading() {
         <button class="ghost" on.click={@panel = choice}>{choice.title}</button>
       }
     </nav>
-    if play.challenge is :lesson(lesson) { <p class="tip">{tip_for(lesson)}</p> }
+    <p class="tip">
+      if play.challenge is :lesson(lesson) {
+        {tip_for(lesson)}
+      } else {
+        "A friend can try these very lids. "
+        <button class="link" on.click={await copy_link()}>"Copy the link"</button>
+      }
+    </p>
   </header>
   if @panel is some(panel) { <PanelDialog panel={panel} on.close={@panel = none}/> }
+}
+
+fn copy_link() {
+  if await Clipboard.write(window.origin + router.url) {
+    toasts.show("The link is copied.", kind: :success)
+  } else {
+    toasts.show("This browser wouldn't copy it, so use the address bar.", kind: :error)
+  }
 }
 
 view Task() {
@@ -54,6 +74,7 @@ view PanelDialog(panel: Panel, on.close) {
     </div>
     match panel {
       :lessons => <LessonList on.choose={on.close()}/>
+      :own_word => <WordMaker on.choose={on.close()}/>
     }
   </dialog.Dialog>
 }

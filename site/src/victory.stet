@@ -6,6 +6,7 @@ import ./lesson_list { Stars }
 import ./play
 import ./voice
 import ./vowels { spell }
+import ./word_maker
 
 pub view Victory() {
   live lesson: Lesson? = if play.challenge is :lesson(current) { current } else { none }
@@ -23,6 +24,10 @@ pub view Victory() {
       <a class="button primary" href={Challenge.lesson(next).link()}>
         "Next lesson" <Icon name={icons.arrow_right}/>
       </a>
+    } else {
+      <button class="primary" on.click={word_maker.open_another(play.challenge.recipe())}>
+        "Another word" <Icon name={icons.dices}/>
+      </button>
     }
   </div>
 }

@@ -48,6 +48,12 @@ pub action say(blurps: Utterance, parts: List<Part>, after_move: Bool = false) {
   @sounding = none
 }
 
+// Plays one blurp that's no part of the puzzle, so nothing on the page moves for it.
+pub fn try_out(losses: Losses) {
+  stop()
+  if not @is_muted and Speaker.wake() { Speaker.play(synth.speak([losses])) }
+}
+
 pub fn stop() {
   say.stop()
   fall_silent()
