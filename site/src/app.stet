@@ -2,12 +2,13 @@ import widgets/toasts
 import ./bench { Bench }
 import ./scene { Scene }
 import ./speaker { Speaker, WebAudio }
+import ./keys
 import ./play
 
 with Speaker = WebAudio {}
 
 view Page() {
-  <main class="app dark">
+  <main class="app dark" on.keydown={keys.press(event)}>
     <Scene key={play.challenge.code()}/>
     <Bench key={play.challenge.code()}/>
     <toasts.ToastList/>

@@ -1,6 +1,7 @@
 // The side of the page where the work is done.
 import icons { Icon }
 import ./charts { Charts }
+import ./guide { Primer }
 import ./heading { Heading }
 import ./victory { Victory }
 import ./play
@@ -27,6 +28,7 @@ pub view Bench() {
     <div class="outcome" role="status">
       if play.is_solved { <Victory/> } else if play.hinted_lid is some(id) { <HintNote id={id}/> }
     </div>
+    if play.challenge == :lesson(:why) { <Primer/> }
   </div>
 }
 

@@ -5,6 +5,7 @@ import router
 import widgets/dialog
 import widgets/toasts
 import ./word_maker { WordMaker }
+import ./guide { Guide }
 import ./lesson_list { LessonList }
 import ./lessons { Lesson, tip_for }
 import ./play
@@ -13,6 +14,7 @@ import ./vowels { spell }
 table Panel | title: Str {
   lessons   | "Lessons"
   own_word  | "Your own word"
+  guide     | "How to play"
 }
 
 pub view Heading() {
@@ -75,6 +77,7 @@ view PanelDialog(panel: Panel, on.close) {
     match panel {
       :lessons => <LessonList on.choose={on.close()}/>
       :own_word => <WordMaker on.choose={on.close()}/>
+      :guide => <Guide/>
     }
   </dialog.Dialog>
 }
