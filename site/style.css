@@ -14,6 +14,7 @@
 
   /* The lids' controls take this much room, to the left of the columns for the blurps. */
   --gutter: 216px;
+  --dial-size: 56px;
 }
 
 body, .app { background: var(--night); }
@@ -33,12 +34,13 @@ body, .app { background: var(--night); }
   display: grid;
   grid-template-columns: repeat(8, minmax(0, 1fr));
   justify-items: center;
-  font-size: min(0.8rem, 8.5cqw);
+  font-size: min(0.8rem, 12cqw);
   font-weight: 600;
   white-space: nowrap;
 }
 
 @media (width < 700px) {
+  :root { --dial-size: 44px; }
   .ledger { grid-template-columns: minmax(0, 1fr); gap: 6px; }
   .blurps > * { margin-inline: 2px; }
 }

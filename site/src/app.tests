@@ -9,3 +9,36 @@ test "each blurp's chart shows its vowel, and how far a bare pot is from it" {
   expect tab.texts(css(".verdict small")) == ["34 steps off", "20 steps off", "28 steps off"]
   expect tab.texts(css(".blurp:nth-child(2) .to-cut span")).join(" ") == "3 2 · · 3 5 3 4"
 }
+
+test "a lid's sectors line up under the charts, and nothing overflows" {
+  tab = open_tab("/?puzzle=12")
+  tab.resize(each(340, 760, 1280), 800)
+  expect not tab.overflows_horizontally(css("html"))
+  sectors = tab.bounding_boxes(css(".lid-chalk .sector"))
+  expect sectors.size == 5
+  for i, chart in tab.bounding_boxes(css(".blurp svg")) {
+    expect (chart.x - sectors[i].x).abs() < 1.0 and (chart.width - sectors[i].width).abs() < 1.0
+  }
+}
+
+test "on a phone, the charts stay in sight while the last lid is turned" {
+  tab = open_tab("/?puzzle=12")
+  tab.resize(390, 700)
+  tab.click("Turn Chalk right")
+  charts = tab.bounding_box(css(".charts"))
+  expect charts.y.abs() < 5.0 and not charts.overlaps(tab.bounding_box(css(".lid-chalk")))
+}
+
+test "the game can be played when nothing can be saved" {
+  tab = open_tab("/")
+  tab.set_storage_full(true)
+  tab.click("Curves")
+  expect tab.count(css(".blurp svg")) == 0
+  tab.click("Hint")
+  expect tab.texts(css(".victory q")) == ["Why?"]
+}
+
+test "random use doesn't break the page" {
+  set_time_limit(120s)
+  open_tab("/?puzzle=4").run_random_steps(80)
+}

@@ -10,16 +10,13 @@
 
 .toolbar, .aids { display: flex; flex-wrap: wrap; align-items: center; gap: 8px; }
 .aids { margin-left: auto; gap: 4px 12px; }
-.hear-target { border-color: var(--target); color: var(--target); }
+.hear-target { background: var(--target); color: #10302a; }
 
 .outcome { position: sticky; bottom: 10px; z-index: 3; }
 
-.hint-note {
-  margin: 0;
-  padding: 8px 14px;
-  border: 1px solid var(--short);
-  border-radius: 12px;
-  background: #3d2e1c;
+/* A puzzle with few lids has room to show them larger. */
+@media (width >= 700px) and (height >= 740px) {
+  .roomy { --gutter: 240px; --dial-size: 80px; }
 }
 
 @media (width < 700px) {

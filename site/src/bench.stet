@@ -7,10 +7,9 @@ import ./victory { Victory }
 import ./play
 import ./rack { Rack }
 import ./voice
-import ./wheels
 
 pub view Bench() {
-  <div class="bench">
+  <div class="bench" class.roomy={play.game.positions.size <= 3}>
     if play.has_bad_link {
       <p class="alert warning" role="alert">
         "That link isn't one of the mud's puzzles, so here's a lesson."
@@ -26,7 +25,7 @@ pub view Bench() {
     <Charts/>
     <Rack/>
     <div class="outcome" role="status">
-      if play.is_solved { <Victory/> } else if play.hinted_lid is some(id) { <HintNote id={id}/> }
+      if play.is_solved { <Victory/> }
     </div>
     if play.challenge == :lesson(:why) { <Primer/> }
   </div>
@@ -62,16 +61,4 @@ view Toolbar() {
       </label>
     </div>
   </div>
-}
-
-view HintNote(id: Int) {
-  live name = wheels.glaze_of(id).title
-
-  <p class="hint-note">
-    if play.game.positions[id].is_on_pot {
-      "{@name} goes on the pot, turned just like this."
-    } else {
-      "{@name} is a spare, so leave it on the shelf."
-    }
-  </p>
 }

@@ -12,7 +12,7 @@
 
 .blurp.sounding { outline-color: var(--attempt); }
 .hearing-target .sounding { outline-color: var(--target); }
-.blurp.matched { background: color-mix(in oklab, var(--target) 14%, var(--well)); }
+.blurp.matched { background: #1c3a35; }
 
 figcaption, .verdict {
   display: flex;
@@ -64,5 +64,19 @@ g, .to-cut { color: var(--target); }
 .key-over { color: var(--over); }
 
 @media (width < 700px) {
-  .legend { display: flex; flex-wrap: wrap; }
+  .legend { display: flex; flex-wrap: wrap; justify-content: space-between; gap: 0 6px; font-size: 0.68rem; }
+  .legend li { gap: 4px; }
+  .legend li.muted { display: none; }
+  .legend i { width: 12px; }
+  figcaption b { font-size: 1.2rem; }
+  figcaption, .verdict { padding-block: 2px; }
+  small { font-size: 0.68rem; }
+  q { font-size: 0.8rem; }
+  svg { height: 80px; }
+  .dot { stroke-width: 5; }
+}
+
+/* The charts stay in sight while the lids scroll under them, if the window has room for both. */
+@media (height >= 560px) {
+  .charts { position: sticky; top: 0; z-index: 2; margin-block: -4px; padding-block: 4px; background: var(--night); }
 }

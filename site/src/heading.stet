@@ -4,6 +4,7 @@ import icons { Icon }
 import router
 import widgets/dialog
 import widgets/toasts
+import ./wheels { glaze_of }
 import ./word_maker { WordMaker }
 import ./guide { Guide }
 import ./lesson_list { LessonList }
@@ -27,16 +28,32 @@ pub view Heading() {
         <button class="ghost" on.click={@panel = choice}>{choice.title}</button>
       }
     </nav>
-    <p class="tip">
-      if play.challenge is :lesson(lesson) {
-        {tip_for(lesson)}
-      } else {
-        "A friend can try these very lids. "
-        <button class="link" on.click={await copy_link()}>"Copy the link"</button>
-      }
-    </p>
+    <Tip/>
   </header>
   if @panel is some(panel) { <PanelDialog panel={panel} on.close={@panel = none}/> }
+}
+
+view Tip() {
+  <p class="tip" aria-live="polite">
+    if play.hinted_lid is some(id) {
+      <HintNote id={id}/>
+    } else if play.challenge is :lesson(lesson) {
+      {tip_for(lesson)}
+    } else {
+      "A friend can try these very lids. "
+      <button class="link" on.click={await copy_link()}>"Copy the link"</button>
+    }
+  </p>
+}
+
+view HintNote(id: Int) {
+  <span class="hint-note">
+    if play.game.positions[id].is_on_pot {
+      "{glaze_of(id).title} goes on the pot, turned just like this."
+    } else {
+      "{glaze_of(id).title} is a spare, so leave it on the shelf."
+    }
+  </span>
 }
 
 fn copy_link() {

@@ -49,6 +49,7 @@ task follow_address {
   @help = Help {}
   @earned = none
   @hinted_lid = none
+  Window.scroll("html", 0, 0)
 }
 
 fn deal(chosen: Challenge) -> Board {
@@ -77,7 +78,7 @@ pub fn hint() {
   id = @game.hint() else return
   @help.had_hint = true
   note_move()
-  @hinted_lid = id
+  if not @is_solved { @hinted_lid = id }
   say_attempt(after_move: true)
 }
 

@@ -1,5 +1,5 @@
 import test_tabs { css, open_tab, role, wait }
-import ./reading { notches, on_pot, on_shelf, open_puzzle, solve }
+import ./reading { on_pot, on_shelf, open_puzzle, solve }
 
 with test_tabs
 
@@ -8,7 +8,7 @@ test "the first lesson is solved by stacking its lid and turning it, and leads t
   expect tab.texts(css("header h2")) == ["Make it say oo, ah, ee"]
   tab.click("Stack Copper")
   expect tab.count(css(".victory")) == 0
-  while notches(tab, "copper")[0] != "03256666" { tab.click("Turn Copper right") }
+  tab.click("Turn Copper right")
   expect tab.texts(css(".victory q")) == ["Why?"]
 
   tab.click("Next lesson")

@@ -21,7 +21,7 @@ h2 {
 }
 
 .on-shelf :global(.sortable-row) { background: #231b1d; }
-.rack :global(.sortable-handle) { position: absolute; top: 8px; left: 0; width: 26px; height: 46px; }
+.rack :global(.sortable-handle) { position: absolute; top: 5px; left: 0; width: 26px; height: var(--dial-size); }
 
 .vacant {
   grid-area: 2 / 1;
@@ -45,22 +45,26 @@ h2 {
   padding-left: 26px;
 }
 
-.dial { grid-row: span 2; width: 56px; height: 56px; cursor: pointer; }
+.dial { grid-row: span 2; width: var(--dial-size); height: var(--dial-size); cursor: pointer; }
 .controls b { font: 700 0.9rem var(--font-heading); }
 .buttons { display: flex; gap: 3px; color: var(--foreground); }
+
+/* This keeps a button that gets the focus clear of the charts. */
+.buttons button { scroll-margin-top: 280px; }
+
 .toggle { width: 3.5rem; padding-inline: 0; }
-.on-shelf .toggle { border-color: var(--primary); color: var(--primary-text); }
+.on-shelf .toggle { box-shadow: inset 0 0 0 1px var(--primary); color: var(--primary-text); }
 
 .rim { cursor: ew-resize; user-select: none; touch-action: pan-y pinch-zoom; }
 .sector { container-type: inline-size; }
-.sector svg { display: block; width: 100%; height: 36px; border-radius: 3px; background: #0003; }
+.sector svg { display: block; width: 100%; height: calc(var(--dial-size) - 20px); border-radius: 3px; background: #0003; }
 .sector path { fill: currentColor; transition: d 0.3s; }
 .uncut { opacity: 0.45; }
-.on-shelf .sector svg { opacity: 0.5; }
+.on-shelf .sector svg { opacity: 0.6; }
 
 @media (width < 700px) {
   .controls { grid-template-columns: auto 1fr auto; padding-right: 6px; }
-  .dial { grid-row: auto; width: 44px; height: 44px; }
+  .dial { grid-row: auto; }
   .buttons button { min-width: 42px; height: 38px; }
   .sector svg { height: 28px; }
 }
