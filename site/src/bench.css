@@ -12,7 +12,8 @@
 .aids { margin-left: auto; gap: 4px 12px; }
 .hear-target { background: var(--target); color: #10302a; }
 
-.outcome { position: sticky; bottom: 10px; z-index: 3; }
+.outcome { position: sticky; bottom: 0; z-index: 3; }
+.outcome:not(:empty) { padding-bottom: 10px; background: linear-gradient(transparent, var(--night) 30%); }
 
 /* A puzzle with few lids has room to show them larger. */
 @media (width >= 700px) and (height >= 740px) {

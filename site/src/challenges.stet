@@ -12,6 +12,14 @@ pub fn Challenge.recipe(self) -> Recipe {
   }
 }
 
+// What the vowels say when they're run together.
+pub fn Challenge.phrase(self) -> Text {
+  match self {
+    :lesson(lesson) => lesson.phrase
+    :custom(recipe) => spell(recipe.word, "-")
+  }
+}
+
 // A lesson's code is its number, and any other is a recipe, such as "oo-ah-ee.3.1.7".
 pub fn Challenge.code(self) -> Text {
   match self {

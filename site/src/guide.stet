@@ -8,7 +8,7 @@ import ./medals { Medal }
 pub view Primer() {
   <ol class="primer">
     <li>
-      <h3><Icon name={icons.audio_lines}/>"A blurp has every pitch"</h3>
+      <h3><Icon name={icons.audio_lines}/>"Mud has every pitch"</h3>
       <p>
         "A vowel is what's left when the right ones are weakened. The frog says the ones to aim for."
       </p>
@@ -20,7 +20,7 @@ pub view Primer() {
       </p>
     </li>
     <li>
-      <h3><Icon name={icons.rotate_cw}/>"Each blurp gets a sector"</h3>
+      <h3><Icon name={icons.rotate_cw}/>"One sector per blurp"</h3>
       <p>
         "A lid's rim is rolled out under the blurps. Turn it with its arrows, or drag it sideways."
       </p>

@@ -14,29 +14,15 @@ h1 {
 h1 em { display: block; font-size: 2.3em; font-style: normal; font-weight: 700; color: var(--short); }
 
 .spindle { stroke: #3b2a2c; stroke-width: 8; stroke-linecap: round; pointer-events: none; }
+.character { cursor: pointer; }
 .knob { fill: #f0c27a; }
 .stacked { transition: translate 0.3s; animation: land 0.35s ease-out; cursor: ew-resize; }
 
 /* This is the lid's own color, in shadow. */
 .underside { color: color-mix(in oklab, currentColor 55%, #1a0c10); }
 
-.puff { fill: #fff3df40; stroke: #fff3df; stroke-width: 2; opacity: 0; animation: rise 0.55s ease-out; pointer-events: none; }
-.speech { fill: var(--attempt); pointer-events: none; }
-.from-frog { fill: var(--target); }
-.balloon { animation: pop 0.2s cubic-bezier(0.3, 1.6, 0.6, 1); }
-text { fill: #2a1614; font: italic 700 30px var(--font-heading); text-anchor: middle; }
-
 @keyframes land {
   from { transform: translateY(-70px); opacity: 0; }
-}
-
-@keyframes rise {
-  from, 60% { opacity: 0.9; }
-  to { translate: 0 -170px; }
-}
-
-@keyframes pop {
-  from { scale: 0.6; }
 }
 
 @media (width < 1000px) {

@@ -4,6 +4,7 @@ import ./lids { Lid }
 import ./play
 import ./pot { Pot }
 import ./scenery { Frog, Scenery }
+import ./speech { Speech }
 import ./voice
 import ./wheels { Wheel, glaze_of }
 import ./spinning
@@ -28,16 +29,18 @@ pub view Scene() {
       aria-label="A mud pot with {@stack.size.with_noun("lid", "lids")} on it"
     >
       <Scenery/>
-      <Pot heard={@heard} is_happy={play.is_solved}/>
-      <Frog is_speaking={voice.is_saying(:target)}/>
+      <g class="character" role="presentation" on.click={play.say_attempt()}>
+        <Pot heard={@heard} is_happy={play.is_solved}/>
+      </g>
+      <g class="character" role="presentation" on.click={play.say_target()}>
+        <Frog is_speaking={voice.is_saying(:target)}/>
+      </g>
       <path class="spindle" d="M 200 392 V {@spindle_top}"/>
       for level, id in @stack key id {
         <StackedLid id={id} y={lowest_lid_y - lid_spacing * level} spindle_top={@spindle_top}/>
       }
       <circle class="knob" cx="200" cy={@spindle_top} r="9"/>
-      if voice.sounding is some(sounding) {
-        <Speech key={sounding.blurp} sounding={sounding} y={@spindle_top - 48}/>
-      }
+      <Speech y={@spindle_top - 48}/>
     </svg>
   </div>
 }
@@ -67,25 +70,4 @@ view StackedLid(id: Int, y: Int, spindle_top: Int) {
 
 view Tilted(lid: Lid, clicks: Int) {
   <g transform="scale(1.3 0.48) rotate(180)"><Wheel lid={lid} clicks={clicks}/></g>
-}
-
-view Speech(sounding: voice.Sounding, y: Int) {
-  live caption = hear(sounding.losses).caption()
-
-  if sounding.part == :target {
-    <g class="speech from-frog" transform="translate(46 478)"><Balloon text={@caption}/></g>
-  } else {
-    <circle class="puff" cx="200" cy="390" r="20"/>
-    <g class="speech from-mud" transform="translate(200 {y})"><Balloon text={@caption}/></g>
-  }
-}
-
-view Balloon(text: Str) {
-  live half_width = 20 + 10 * text.char_count()
-
-  <g class="balloon">
-    <rect x={-@half_width} y="-27" width={2 * @half_width} height="52" rx="26"/>
-    <path d="M -9 24 L 0 37 L 9 24"/>
-    <text y="9">{text}</text>
-  </g>
 }

@@ -42,4 +42,15 @@ test "the frog says the target, and the mud says what its lids make of it" {
     wait(620ms)
     expect tab.texts(css(".from-mud")) == [vowel]
   }
+
+  wait(620ms)
+  expect tab.texts(css(".from-mud")) == ["oo-ah-ee"]
+}
+
+test "the frog and the pot speak when they're poked" {
+  tab = open_puzzle()
+  tab.click(css(".frog"))
+  expect tab.texts(css(".from-frog")) == ["oo"]
+  tab.click(css(".pot"))
+  expect tab.texts(css(".from-mud")) == ["blurp"]
 }

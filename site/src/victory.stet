@@ -5,22 +5,20 @@ import ./lessons { Lesson }
 import ./lesson_list { Stars }
 import ./play
 import ./voice
-import ./vowels { spell }
 import ./word_maker
 
 pub view Victory() {
-  live lesson: Lesson? = if play.challenge is :lesson(current) { current } else { none }
-  live phrase: Text = if @lesson is some(lesson) { lesson.phrase } else { spell(play.word, "-") }
+  live next: Lesson? = if play.challenge is :lesson(lesson) { lesson.next() } else { none }
 
   <div class="victory">
     <div class="words">
-      <h2>"It speaks! " <q>{@phrase}</q></h2>
+      <h2>"It speaks! " <q>{play.challenge.phrase()}</q></h2>
       if play.earned is some(medal) { <p><Stars medal={medal}/>" {medal.title}"</p> }
     </div>
     <button on.click={voice.say(play.attempt, [:word])}>
       <Icon name={icons.play}/>"Say it again"
     </button>
-    if @lesson?.next() is some(next) {
+    if @next is some(next) {
       <a class="button primary" href={Challenge.lesson(next).link()}>
         "Next lesson" <Icon name={icons.arrow_right}/>
       </a>
