@@ -57,3 +57,13 @@ test "a damaged link says so, and opens a lesson" {
     == ["That link isn't one of the mud's puzzles, so here's a lesson."]
   expect on_shelf(tab) == ["Copper"]
 }
+
+test "the last lesson can be said again, and leads to a made-up word" {
+  tab = open_tab("/")
+  tab.click("Lessons")
+  tab.click(css(".lessons a", showing: "Lesson 12 · 6 lids"))
+  for _ in 0..4 { tab.click("Hint") }
+  tab.click("Say it again")
+  expect tab.texts(css(".from-mud")) == ["I owe you"]
+  expect tab.is_visible("Another word") and not tab.is_visible("Next lesson")
+}

@@ -65,3 +65,9 @@ test "a lid can be dragged onto the bare pot, and restacking changes no chart" {
   expect on_pot(tab) == ["Plum", "Copper"]
   expect verdicts(tab) == ["23 steps off", "24 steps off", "24 steps off"]
 }
+
+test "a click on a wheel turns that lid" {
+  tab = open_puzzle()
+  tab.click(css(".lid-plum .dial"))
+  expect notches(tab, "plum") == ["03022000", "00003300", "04444400"]
+}

@@ -54,3 +54,12 @@ test "the frog and the pot speak when they're poked" {
   tab.click(css(".pot"))
   expect tab.texts(css(".from-mud")) == ["blurp"]
 }
+
+test "the mouth is small for oo and wide for ee" {
+  tab = open_puzzle()
+  solve(tab)
+  for corner in ["M -10 0", "M -25 0", "M -42 0"] {
+    wait(620ms)
+    expect (tab.attribute(css(".mouth"), "d") else "").starts_with(corner)
+  }
+}

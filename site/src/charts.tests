@@ -1,0 +1,20 @@
+import test_tabs { css }
+import ./reading { open_puzzle }
+
+with test_tabs
+
+test "a chart marks which bands are cut too little or too much, and says the same in words" {
+  tab = open_puzzle()
+  tab.click("Stack Copper")
+
+  // "ah" needs 32003534, and Copper gives it 00032003.
+  chart = ".blurp:nth-child(2) svg"
+  expect tab.count(css("{chart} .short")) == 6 and tab.count(css("{chart} .over")) == 1
+  expect tab.attribute(css("{chart} .over .gap"), "d") == "M 105 10 V 40"
+  expect tab.attribute(css("{chart} .over .dot"), "d") == "M 105 40 h 0.01"
+  expect tab.attribute(css("{chart} .target-area"), "d")
+    == "{curve([3, 2, 0, 0, 3, 5, 3, 4])} V 90 H 0 Z"
+  expect tab.name_of(css(chart))
+    == "From low to high, the target cuts 3, 2, 0, 0, 3, 5, 3, 4."
+      + " The lids cut 0, 0, 0, 3, 2, 0, 0, 3."
+}
