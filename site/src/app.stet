@@ -1,9 +1,9 @@
 import widgets/toasts
 import ./bench { Bench }
-import ./scene { Scene }
-import ./speaker { Speaker, WebAudio }
 import ./keys
 import ./play
+import ./scene { Scene }
+import ./speaker { Speaker, WebAudio }
 
 with Speaker = WebAudio {}
 

@@ -3,9 +3,9 @@ import icons { Icon }
 import ./charts { Charts }
 import ./guide { Primer }
 import ./heading { Heading }
-import ./victory { Victory }
 import ./play
 import ./rack { Rack }
+import ./victory { Victory }
 import ./voice
 
 pub view Bench() {

@@ -1,9 +1,9 @@
 // A puzzle in play: which lids are on the pot, in what order, and how each is turned.
 import ./bands { Utterance }
+import ./hearing
 import ./lids { Lid }
 import ./puzzle { Puzzle, Setting, is_plainly_wrong, is_setting, says, stack_for, utter }
 import ./vowels
-import ./hearing
 
 // `clicks` counts every sector that a lid has been turned by, so that its picture can go on round
 // the way that it was going.

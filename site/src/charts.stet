@@ -3,8 +3,8 @@ import ./bands { Losses }
 import ./hearing { hear, steps_between }
 import ./outlines { area_under, band_x, chart_height, chart_width, curve, loss_y }
 import ./play
-import ./vowels { Vowel }
 import ./voice
+import ./vowels { Vowel }
 
 pub view Charts() {
   <section

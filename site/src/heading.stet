@@ -4,13 +4,13 @@ import icons { Icon }
 import router
 import widgets/dialog
 import widgets/toasts
-import ./wheels { glaze_of }
-import ./word_maker { WordMaker }
 import ./guide { Guide }
 import ./lesson_list { LessonList }
 import ./lessons { Lesson, tip_for }
 import ./play
 import ./vowels { spell }
+import ./wheels { glaze_of }
+import ./word_maker { WordMaker }
 
 table Panel | title: Str {
   lessons   | "Lessons"

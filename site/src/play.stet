@@ -1,11 +1,11 @@
 // The puzzle that's being played, and the moves that the player can make.
 import router
 import storage
-import ./medals { Help, Medal, Progress }
 import ./board { Board }
 import ./challenges { Challenge, read_code }
 import ./cutter { cut_puzzle }
 import ./lessons { Lesson }
+import ./medals { Help, Medal, Progress }
 import ./spinning
 import ./voice
 import ./vowels

@@ -4,8 +4,8 @@ import extra/sortable
 import ./lids { Lid }
 import ./outlines { chart_width, strip, strip_height }
 import ./play
-import ./wheels { Wheel, glaze_of }
 import ./spinning
+import ./wheels { Wheel, glaze_of }
 
 const pot_list = 0
 const shelf_list = 1

@@ -5,9 +5,9 @@ import ./play
 import ./pot { Pot }
 import ./scenery { Frog, Scenery }
 import ./speech { Speech }
+import ./spinning
 import ./voice
 import ./wheels { Wheel, glaze_of }
-import ./spinning
 
 const lowest_lid_y = 326
 const lid_spacing = 28

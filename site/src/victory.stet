@@ -1,8 +1,8 @@
 // What's shown while the mud is saying the word right.
 import icons { Icon }
 import ./challenges { Challenge }
-import ./lessons { Lesson }
 import ./lesson_list { Stars }
+import ./lessons { Lesson }
 import ./play
 import ./voice
 import ./word_maker

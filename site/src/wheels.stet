@@ -1,7 +1,7 @@
 // What a lid looks like from above.
+import ./cutter
 import ./lids { Lid }
 import ./outlines { spokes, wheel }
-import ./cutter
 
 pub table Glaze | title: Str | color: Literal {
   copper        | "Copper"   | "#e58f5c"
