@@ -30,7 +30,7 @@ pub view LessonList(on.choose) {
 }
 
 pub view Stars(medal: Medal) {
-  live count = Int(medal) + 1
+  live count = medal.stars()
 
   <span class="stars" role="img" aria-label="{@count} of {Medal.all.size} stars">
     {"★".repeat(@count) + "☆".repeat(Medal.all.size - @count)}

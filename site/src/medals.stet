@@ -11,8 +11,49 @@ pub table Medal | title: Str {
 
 pub Medal is Json
 
-// The help that's been had since a puzzle was opened.
-pub data Help { had_hint: Bool = false, had_curves: Bool = false }
+pub fn Medal.stars(self) -> Int { Int(self) + 1 }
+
+// The help that's been had since a puzzle was opened. The page draws the curves only while
+// `shows_curves` is true, so they can't be seen without this knowing.
+pub type Help {
+  pub readonly shows_curves: Bool,
+  has_moved: Bool = false,
+  had_hint: Bool = false,
+  had_curves: Bool = false,
+}
+  claim @has_moved or not (@had_hint or @had_curves)
+  claim if @has_moved and @shows_curves { @had_curves }
+
+pub type Deed = move | hint | switch_curves(is_on: Bool)
+
+pub fn Help.new(shows_curves: Bool) -> Help {
+  claim result.shows_curves == shows_curves and not result.has_moved and result.medal() == :by_ear
+
+  Help { shows_curves }
+}
+
+pub fn Help.note(edit self, deed: Deed) {
+  claim @has_moved == (old @has_moved or deed is :move | :hint)
+  claim @shows_curves == if deed is :switch_curves(is_on) { is_on } else { old @shows_curves }
+
+  // A hint leaves one star, and curves from the first move on leave at most two. Nothing else costs
+  // a star, and nothing wins one back.
+  claim @medal().stars() == min(
+    old @medal().stars(),
+    if deed == :hint { 1 } else if @has_moved and @shows_curves { 2 } else { 3 },
+  )
+
+  match deed {
+    :switch_curves(is_on) => @shows_curves = is_on
+    :move => @has_moved = true
+    :hint => {
+      @has_moved = true
+      @had_hint = true
+    }
+  }
+
+  if @has_moved and @shows_curves { @had_curves = true }
+}
 
 pub fn Help.medal(self) -> Medal {
   if @had_hint { :hinted } else if @had_curves { :unaided } else { :by_ear }
@@ -27,6 +68,11 @@ pub fn Progress.medal(self, lesson: Lesson) -> Medal? { @medals.get(lesson.name)
 
 pub fn Progress.award(edit self, lesson: Lesson, medal: Medal) {
   claim @medal(lesson) is some(held) and Int(held) >= Int(medal)
+
+  // No medal is held that wasn't earned in its own lesson.
+  claim every name, held in @medals {
+    (old @medals).get(name) == held or (name == lesson.name and held == medal)
+  }
 
   // Playing again never costs a medal.
   claim every name, earned in old @medals {

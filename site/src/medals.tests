@@ -1,7 +1,9 @@
-import test_tabs { BrowserTab, css, open_blank_tab, open_tab }
+import test_tabs { BrowserTab, css, open_blank_tab, open_tab, wait }
+import ./listening { FakeSpeaker }
 import ./reading { on_pot, open_puzzle, solve, verdicts }
+import ./speaker { Speaker }
 
-with test_tabs
+with test_tabs, Speaker = FakeSpeaker {}
 
 fn award_shown(tab: BrowserTab) -> List<Text> { tab.texts(css(".victory p")) }
 
@@ -31,6 +33,72 @@ test "a peek at the curves between two moves counts" {
   for label in ["Curves", "Stack Cobalt", "Curves", "Curves", "Lift Cobalt"] { tab.click(label) }
   solve(tab)
   expect award_shown(tab) == ["★★☆ Solved with no hints"]
+}
+
+test "a peek counts while the pot is bare, too" {
+  tab = open_tab("/")
+  for label in ["Curves", "Turn Copper right", "Curves", "Curves", "Stack Copper"] {
+    tab.click(label)
+  }
+
+  expect award_shown(tab) == ["★★☆ Solved with no hints"]
+}
+
+test "a peek counts when it's another tab that switches the curves on" {
+  (tab, other) = (open_tab("/"), open_tab("/"))
+  for label in ["Curves", "Stack Copper"] { tab.click(label) }
+  other.click("Curves")
+  expect tab.count(css(".blurp svg")) == 3
+  other.click("Curves")
+  tab.click("Turn Copper right")
+  expect award_shown(tab) == ["★★☆ Solved with no hints"]
+}
+
+test "dragging a lid onto the pot is a move, and one that solves the lesson earns its stars" {
+  tab = open_tab("/")
+  tab.drag("Move Copper", css(".on-pot ul"))
+  wait(1s)
+  for label in ["Curves", "Lift Copper", "Turn Copper right"] { tab.click(label) }
+  tab.drag("Move Copper", css(".on-pot ul"))
+  wait(1s)
+  expect award_shown(tab) == ["★★☆ Solved with no hints"]
+}
+
+type Step = turn | toggle | hint | curves | curves_in_other_tab | reload
+type Steps = List<Step> where it.size <= 8
+
+// This goes by what's on the screen, and not by what the page thinks that it has shown.
+test "the stars, shown and saved, go by the help that was seen from the first move on" (
+  starts_by_ear: Bool,
+  steps: Steps,
+) {
+  set_time_limit(120s)
+  (tab, other) = (open_tab("/?puzzle=1"), open_tab("/?puzzle=2"))
+  if starts_by_ear { tab.click("Curves") }
+  var has_moved = false, saw_curves = false, had_hint = false
+
+  // The steps at the end solve the lesson from anywhere.
+  for step in steps + [:turn, :turn, :turn, :toggle, :turn, :turn] {
+    match step {
+      :turn => tab.click("Turn Copper left")
+      :toggle => tab.click(css("#toggle-0"))
+      :hint => tab.click("Hint")
+      :curves => tab.click("Curves")
+      :curves_in_other_tab => other.click("Curves")
+      :reload => tab.reload()
+    }
+
+    has_moved = step is :turn | :toggle | :hint or (has_moved and step != :reload)
+    had_hint = step == :hint or (has_moved and had_hint)
+    saw_curves = has_moved and (saw_curves or tab.count(css(".blurp svg")) > 0)
+    if tab.count(css(".victory")) > 0 { break }
+  }
+
+  stars = if had_hint { "★☆☆" } else if saw_curves { "★★☆" } else { "★★★" }
+  expect tab.texts(css(".victory .stars")) == [stars]
+  tab.reload()
+  tab.click("Lessons")
+  expect tab.texts(css(".lessons .result")) == ["{stars} Why?"]
 }
 
 test "each hint places one lid and says which, until the puzzle is solved" {

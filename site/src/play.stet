@@ -13,7 +13,6 @@ import ./vowels
 live saved_progress = storage.slot("progress", Progress {})
 live saved_curves = storage.slot("curves", true)
 pub live progress = @saved_progress.value
-pub live shows_curves = @saved_curves.value
 
 // This is the lesson to play when the address names no puzzle. It's chosen once, so that it doesn't
 // move on at the moment that it's solved.
@@ -26,7 +25,8 @@ pub live has_bad_link = @code is not none and @linked is none
 
 pub var challenge = @wanted
 pub var game = deal(@challenge)
-var help = Help {}
+var help = Help(@saved_curves.value)
+pub live shows_curves = @help.shows_curves
 
 // The medal for this puzzle, which is settled when it's first solved.
 pub var earned: Medal? = none
@@ -46,10 +46,17 @@ task follow_address {
   spinning.let_go()
   @challenge = @wanted
   @game = deal(@wanted)
-  @help = Help {}
+  @help = Help(@saved_curves.value)
   @earned = none
   @hinted_lid = none
   Window.scroll("html", 0, 0)
+}
+
+// The switch is shared by every tab, so it isn't only `toggle_curves` that moves it.
+task follow_curves {
+  restart on @saved_curves.value
+
+  @help.note(:switch_curves(@saved_curves.value))
 }
 
 fn deal(chosen: Challenge) -> Board {
@@ -76,7 +83,7 @@ pub fn move(id: Int, is_on_pot: Bool, above: Int?) {
 
 pub fn hint() {
   id = @game.hint() else return
-  @help.had_hint = true
+  @help.note(:hint)
   note_move()
   if not @is_solved { @hinted_lid = id }
   say_attempt(after_move: true)
@@ -84,7 +91,7 @@ pub fn hint() {
 
 fn note_move() {
   @hinted_lid = none
-  if @shows_curves { @help.had_curves = true }
+  @help.note(:move)
   if not @is_solved or @earned is not none { return }
 
   medal = @help.medal()
@@ -93,11 +100,7 @@ fn note_move() {
   @saved_progress.change(it => it.award(lesson, medal))
 }
 
-pub fn toggle_curves() {
-  // A peek between two moves counts as help too.
-  if not @game.on_pot().is_empty() { @help.had_curves = true }
-  @saved_curves.set(not @shows_curves)
-}
+pub fn toggle_curves() { @saved_curves.set(not @shows_curves) }
 
 pub fn say_target() { voice.say(vowels.pronounce(@word), [:target]) }
 

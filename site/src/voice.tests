@@ -1,16 +1,7 @@
 import test_tabs { css, wait }
+import ./listening { FakeSpeaker, played }
 import ./reading { open_puzzle, solve }
 import ./vowels
-
-type FakeSpeaker { works: Bool = true }
-
-FakeSpeaker is Speaker {
-  fn wake(self) -> Bool { @works }
-  fn play(self, _samples: [F32]) {}
-  fn hush(self) {}
-}
-
-fn played() -> List<List<F32>> { Speaker.play.calls.map(call => call.args.samples) }
 
 test "a right attempt is the target's sound, sample for sample, and a wrong one isn't"
     with test_tabs, Speaker = FakeSpeaker {} {
