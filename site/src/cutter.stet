@@ -5,7 +5,9 @@ import ./lids { Lid, Sector, deepest_notch }
 import ./puzzle { Puzzle }
 import ./vowels { Word }
 
-const most_attempts = 1000
+// The hardest words, such as "oo oh" with six lids, get a fair set in about one try in a hundred.
+// The odds against this many failures in a row are over 10^30 to one.
+pub const most_tries = 10_000
 const widest_bite = 3
 
 pub const most_needed = 4
@@ -20,13 +22,24 @@ pub data Recipe { word: Word, needed: NeededCount, spares: SpareCount, seed: Int
 // A lid, and where it goes in the solution.
 data Piece { lid: Lid, place: Int? }
 
+// A fair puzzle, and how many sets of lids were cut to find it.
+pub data Found { puzzle: Puzzle, tries: Int }
+
 pub fn cut_puzzle(recipe: Recipe) -> Puzzle? {
+  claim if result is some(puzzle) { puzzle.word == recipe.word }
+
+  search(recipe).map(found => found.puzzle)
+}
+
+pub fn search(recipe: Recipe) -> Found? {
   var rng = random.new(recipe.seed)
-  for _ in 0..most_attempts {
+  for tries in 1..=most_tries {
     pieces = cut_pieces(recipe, edit rng)
     lids = pieces.map(piece => piece.lid)
     solution = pieces.map(piece => piece.place)
-    if Puzzle.checked(recipe.word, lids, solution) is some(fair) { return fair }
+    if Puzzle.checked(recipe.word, lids, solution) is some(puzzle) {
+      return Found { puzzle, tries }
+    }
   }
 
   none

@@ -54,3 +54,28 @@ test "a recipe always gives the same lids, and another seed gives others" {
   expect cut_puzzle(recipe) == cut_puzzle(recipe)
   expect cut_puzzle(recipe) != cut_puzzle(Recipe { ..recipe, seed: 8 })
 }
+
+fn tries_for(word: Word, seed: Int) -> Int {
+  (search(Recipe { word, needed: 4, spares: 2, seed }) else panic("no fair puzzle was found")).tries
+}
+
+// If a word takes n tries on average, the chance that a seed fails 50n times running is e^-50.
+fn has_room_to_spare(word: Word, seed_count: Size) -> Bool {
+  50 * List.filled_by(seed_count, seed => tries_for(word, seed)).sum() <= most_tries * seed_count
+}
+
+test "no pair of vowels takes over a fiftieth of the tries, on average" {
+  set_time_limit(120s)
+  expect has_room_to_spare([vowels.Vowel.all[each(0..7)], vowels.Vowel.all[each(0..7)]], 20)
+}
+
+// These are the hardest of each length that slow/survey_cutter.stet finds.
+test "nor do the hardest longer words" {
+  set_time_limit(120s)
+  expect has_room_to_spare(List.filled(each(2, 3, 4), vowels.Vowel.oo) + [:oh], 10)
+}
+
+test "the seeds that ran out of tries, when there were a thousand, find their puzzles" {
+  expect tries_for([:oo, :oh], 17_792) == 1014
+  expect tries_for([:oh, :oo], 15_541) == 1110
+}

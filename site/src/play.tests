@@ -58,6 +58,13 @@ test "a damaged link says so, and opens a lesson" {
   expect on_shelf(tab) == ["Copper"]
 }
 
+test "a link opens even if its lids take over a thousand tries, or its seed is huge" {
+  set_time_limit(120s)
+  seed = each(17_792, Int.max_value(), -Int.max_value() - 1)
+  tab = open_tab("/?puzzle=oo-oh.4.2.{seed}")
+  expect tab.texts(css(".blurp b")) == ["oo", "oh"] and on_shelf(tab).size == 6
+}
+
 test "the last lesson can be said again, and leads to a made-up word" {
   tab = open_tab("/")
   tab.click("Lessons")
