@@ -24,7 +24,29 @@ fn depth(losses: Losses, band: Band) -> Int {
   min(losses[band] - least_loss(losses), audible_depth)
 }
 
+// How many steps one band seems to be below another. This and the claims that use it have their own
+// numbers, so that a slip in the constants above can't change them too.
+spec fn balance(losses: Losses, band: Band, other: Band) -> Int {
+  drowned = (losses.min() else 0) + 4
+  min(losses[band], drowned) - min(losses[other], drowned)
+}
+
 pub fn can_tell_apart(first: Losses, second: Losses) -> Bool {
+  claim result == any band in 0..band_count {
+    any other in 0..band_count {
+      balance(first, band, other) - balance(second, band, other) >= 3
+    }
+  }
+
+  // Drowning a band out can hide a difference, but it never makes one up.
+  claim if result {
+    any band in 0..band_count {
+      any other in 0..band_count {
+        (first[band] - first[other]) - (second[band] - second[other]) >= 3
+      }
+    }
+  }
+
   shifts = List.filled_by(band_count, band => depth(first, band) - depth(second, band))
   shifts.any(high => shifts.any(low => high - low >= clear_shift))
 }

@@ -13,11 +13,18 @@ pub data Lid { sectors: List<Sector>, turn: Int = 0 } where sectors.size > 0
 
 // The sector that a blurp passes through. The first blurp is number 0.
 pub fn Lid.sector_for(self, blurp: Int) -> Sector {
+  // Each sector is handed on by one blurp for every click that the lid is turned.
+  claim result == @sectors[(blurp - @turn).floor_mod(@sectors.size)]
+
   count = @sectors.size
   @sectors[(blurp.floor_mod(count) - @turn.floor_mod(count)).floor_mod(count)]
 }
 
-pub fn Lid.notch(self, blurp: Int, band: Band) -> Int { @sector_for(blurp)[band] }
+pub fn Lid.notch(self, blurp: Int, band: Band) -> Int {
+  claim result == @sectors[(blurp - @turn).floor_mod(@sectors.size)][band]
+
+  @sector_for(blurp)[band]
+}
 
 pub fn losses_through(stack: [Lid], blurp: Int) -> Losses {
   claim every band in 0..band_count { result[band] == stack.sum(lid => lid.notch(blurp, band)) }

@@ -1,5 +1,5 @@
 // A puzzle is a word and some lids to say it with. Only a fair one can exist.
-import ./bands { Utterance }
+import ./bands { Band, Utterance, band_count }
 import ./hearing { can_tell_apart }
 import ./lids { Lid, losses_through }
 import ./vowels { Vowel, Word, pronounce }
@@ -14,9 +14,11 @@ pub type Puzzle {
 }
   claim is_fair(@word, @lids, @solution)
 
-// The solution says the word, and every setting that doesn't say it can be told from it.
+// Each lid has a sector for each blurp, the solution says the word, and every setting that doesn't
+// say it can be told from it.
 pub spec fn is_fair(word: Word, lids: List<Lid>, solution: Setting) -> Bool {
-  is_setting(solution, lids.size, word.size)
+  (every lid in lids { lid.sectors.size == word.size })
+    and is_setting(solution, lids.size, word.size)
     and says(stack_for(lids, solution), word)
     and every setting: Setting {
       if is_setting(setting, lids.size, word.size) { is_clear_cut(lids, setting, word) }
@@ -29,28 +31,106 @@ pub fn Puzzle.checked(word: Word, lids: List<Lid>, solution: Setting) -> Puzzle?
     puzzle.word == word and puzzle.lids == lids and puzzle.solution == solution
   }
 
+  if lids.any(lid => lid.sectors.size != word.size) { return none }
   if not is_setting(solution, lids.size, word.size) { return none }
   if not says(stack_for(lids, solution), word) { return none }
   if find_near_miss(lids, [], word) is not none { return none }
   Puzzle { word, lids, solution }
 }
 
+// What fairness comes to for a player, in the notches' own numbers: a setting that's wrong anywhere
+// has a blurp whose balance is off by three steps.
+pub proof fn no_wrong_setting_is_close(puzzle: Puzzle, setting: Setting, blurp: Int, band: Band) {
+  require setting.size == puzzle.lids.size and 0 <= blurp < puzzle.word.size
+  require every place in setting {
+    if place is some(turn) { 0 <= turn < puzzle.word.size }
+  }
+
+  require excess(puzzle, setting, blurp, band) != 0
+  claim any heard in 0..puzzle.word.size {
+    any high in 0..band_count {
+      any low in 0..band_count {
+        excess(puzzle, setting, heard, high) - excess(puzzle, setting, heard, low) >= 3
+      }
+    }
+  }
+
+  spec stack = stack_for(puzzle.lids, setting)
+  prove is_setting(setting, puzzle.lids.size, puzzle.word.size)
+  prove is_clear_cut(puzzle.lids, setting, puzzle.word)
+  prove every heard, vowel in puzzle.word {
+    every b in 0..band_count {
+      losses_through(stack, heard)[b] - vowel.losses[b] == excess(puzzle, setting, heard, b)
+    }
+  }
+
+  prove not says(stack, puzzle.word)
+  prove is_plainly_wrong(stack, puzzle.word)
+}
+
+pub proof fn the_solution_is_exact(puzzle: Puzzle, blurp: Int, band: Band) {
+  require 0 <= blurp < puzzle.word.size
+  claim excess(puzzle, puzzle.solution, blurp, band) == 0
+}
+
+// How many steps too deep a setting cuts one band of a blurp.
+pub spec fn excess(puzzle: Puzzle, setting: Setting, blurp: Int, band: Band) -> Int {
+  require setting.size == puzzle.lids.size and 0 <= blurp < puzzle.word.size
+
+  total_bite(puzzle.lids, setting, blurp, band) - puzzle.word[blurp].losses[band]
+}
+
 pub fn is_setting(setting: Setting, lid_count: Int, sector_count: Int) -> Bool {
+  claim if sector_count > 0 {
+    result
+      == (setting.size == lid_count and every place in setting {
+        if place is some(turn) { 0 <= turn < sector_count }
+      })
+  }
+
   setting.size == lid_count and setting.all(place => 0 <= (place else 0) < sector_count)
+}
+
+// What a lid takes from one band of a blurp, if it's given this place.
+pub spec fn bite(lid: Lid, place: Int?, blurp: Int, band: Band) -> Int {
+  turn = place else return 0
+  lid.sectors[(blurp - turn).floor_mod(lid.sectors.size)][band]
+}
+
+// What a setting takes from one band of a blurp. It's read straight off the notches, with none of
+// the code that it judges.
+pub spec fn total_bite(lids: [Lid], setting: Setting, blurp: Int, band: Band) -> Int {
+  require setting.size == lids.size
+
+  range_list(0, lids.size).sum(id => bite(lids[id], setting[id], blurp, band))
 }
 
 // The lids that a setting puts on the pot, each turned as it says.
 pub fn stack_for(lids: [Lid], setting: Setting) -> List<Lid> {
   require setting.size == lids.size
+  claim every blurp: Int {
+    every band in 0..band_count {
+      result.sum(lid => lid.notch(blurp, band)) == total_bite(lids, setting, blurp, band)
+    }
+  }
 
   List.filled_by(lids.size, i => i).filter_map(i => setting[i].map(turn => Lid { ..lids[i], turn }))
 }
 
 pub fn utter(stack: [Lid], blurp_count: Size) -> Utterance {
+  claim result.size == blurp_count
+  claim every blurp, losses in result {
+    every band in 0..band_count { losses[band] == stack.sum(lid => lid.notch(blurp, band)) }
+  }
+
   List.filled_by(blurp_count, blurp => losses_through(stack, blurp))
 }
 
-pub fn says(stack: [Lid], word: [Vowel]) -> Bool { utter(stack, word.size) == pronounce(word) }
+pub fn says(stack: [Lid], word: [Vowel]) -> Bool {
+  claim result == every blurp, vowel in word { losses_through(stack, blurp) == vowel.losses }
+
+  utter(stack, word.size) == pronounce(word)
+}
 
 pub fn is_plainly_wrong(stack: [Lid], word: [Vowel]) -> Bool {
   claim result == any blurp in 0..word.size {

@@ -41,3 +41,10 @@ test "a second way to say the word exactly isn't a wrong setting" {
   whole = Lid { sectors: [[3, 2, 0, 0, 3, 5, 3, 4], [3, 2, 0, 0, 3, 5, 3, 4]] }
   expect Puzzle.checked([:ah, :ah], [whole], [0]) is not none
 }
+
+// A board counts a lid's turns by the word's length, so it would sound unlike its picture.
+test "a lid that hasn't one sector for each blurp is rejected" {
+  deep: Sector = [6, 0, 0, 0, 0, 0, 0, 0]
+  expect with_spare([deep, deep]) is not none
+  expect with_spare(List.filled(each(1, 3), deep)) is none
+}

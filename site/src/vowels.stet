@@ -17,7 +17,11 @@ pub const longest_word = 5
 pub type Word = List<Vowel> where 2 <= it.size <= longest_word
 
 // The target that a word sets.
-pub fn pronounce(word: [Vowel]) -> Utterance { word.map(vowel => vowel.losses) }
+pub fn pronounce(word: [Vowel]) -> Utterance {
+  claim result.size == word.size and every blurp, vowel in word { result[blurp] == vowel.losses }
+
+  word.map(vowel => vowel.losses)
+}
 
 pub fn spell(word: [Vowel], separator: Str) -> Text {
   word.map(vowel => vowel.name).join(separator)
