@@ -1,8 +1,8 @@
 // A puzzle in play: which lids are on the pot, in what order, and how each is turned.
-import ./bands { Utterance }
+import ./bands { Band, Utterance, band_count }
 import ./hearing
 import ./lids { Lid }
-import ./puzzle { Puzzle, Setting, is_plainly_wrong, is_setting, says, stack_for, utter }
+import ./puzzle { Puzzle, Setting, bite, is_setting, says, stack_for, total_bite, utter }
 import ./vowels
 
 // `clicks` counts every sector that a lid has been turned by, so that its picture can go on round
@@ -16,8 +16,12 @@ pub type Board {
   order: List<Int>,
 }
   claim @positions.size == @puzzle.lids.size
+  // No lid is ever lost or doubled.
+  claim is_permutation(@order, range_list(0, @positions.size))
 
 pub fn Board.new(puzzle: Puzzle) -> Board {
+  claim result.puzzle == puzzle and every position in result.positions { position == Position {} }
+
   count = puzzle.lids.size
   Board {
     puzzle,
@@ -27,11 +31,30 @@ pub fn Board.new(puzzle: Puzzle) -> Board {
 }
 
 // The lids on the pot, from the top of the stack down.
-pub fn Board.on_pot(self) -> List<Int> { @order.filter(id => @positions[id].is_on_pot) }
+pub fn Board.on_pot(self) -> List<Int> {
+  claim is_permutation(
+    result,
+    range_list(0, @positions.size).filter(id => @positions[id].is_on_pot),
+  )
 
-pub fn Board.on_shelf(self) -> List<Int> { @order.filter(id => not @positions[id].is_on_pot) }
+  @order.filter(id => @positions[id].is_on_pot)
+}
 
-pub fn Board.lid(self, id: Int) -> Lid { Lid { ..@puzzle.lids[id], turn: @positions[id].clicks } }
+pub fn Board.on_shelf(self) -> List<Int> {
+  claim is_permutation(
+    result,
+    range_list(0, @positions.size).filter(id => not @positions[id].is_on_pot),
+  )
+
+  @order.filter(id => not @positions[id].is_on_pot)
+}
+
+// A lid as it's drawn.
+pub fn Board.lid(self, id: Int) -> Lid {
+  claim result.sectors == @puzzle.lids[id].sectors and result.turn == @positions[id].clicks
+
+  Lid { ..@puzzle.lids[id], turn: @positions[id].clicks }
+}
 
 fn Board.setting(self) -> Setting {
   claim is_setting(result, @puzzle.lids.size, @puzzle.word.size)
@@ -44,7 +67,52 @@ fn Board.setting(self) -> Setting {
 fn Board.stack(self) -> List<Lid> { stack_for(@puzzle.lids, @setting()) }
 
 // What the mud says through the lids as they are.
-pub fn Board.attempt(self) -> Utterance { utter(@stack(), @puzzle.word.size) }
+pub fn Board.attempt(self) -> Utterance {
+  claim result.size == @puzzle.word.size
+
+  // It's the sum of just the lids that are shown on the pot, as they're shown turned.
+  claim every blurp, losses in result {
+    every band in 0..band_count {
+      losses[band] == @on_pot().sum(id => shown_notch(self, id, blurp, band))
+    }
+  } by {
+    setting_is_as_shown(self, blurp, band)
+  }
+
+  utter(@stack(), @puzzle.word.size)
+}
+
+// The notch that a lid's rim shows under one band of a blurp.
+pub spec fn shown_notch(board: Board, id: Int, blurp: Int, band: Band) -> Int {
+  if not 0 <= id < board.positions.size { return 0 }
+  lid = board.lid(id)
+  lid.sectors[(blurp - lid.turn).floor_mod(lid.sectors.size)][band]
+}
+
+// The sound goes through the lids in the order of their ids, and the picture in that of the stack.
+proof fn setting_is_as_shown(board: Board, blurp: Int, band: Band) {
+  require 0 <= blurp < board.puzzle.word.size
+  claim total_bite(board.puzzle.lids, board.setting(), blurp, band)
+    == board.on_pot().sum(id => shown_notch(board, id, blurp, band))
+
+  ids = range_list(0, board.positions.size)
+  prove every id in ids {
+    bite(board.puzzle.lids[id], board.setting()[id], blurp, band)
+      == if board.positions[id].is_on_pot { shown_notch(board, id, blurp, band) } else { 0 }
+  }
+
+  sum_same(
+    ids,
+    id => bite(board.puzzle.lids[id], board.setting()[id], blurp, band),
+    id => if board.positions[id].is_on_pot { shown_notch(board, id, blurp, band) } else { 0 },
+  )
+  filter_sum(ids, id => board.positions[id].is_on_pot, id => shown_notch(board, id, blurp, band))
+  permutation_sum(
+    board.on_pot(),
+    ids.filter(id => board.positions[id].is_on_pot),
+    id => shown_notch(board, id, blurp, band),
+  )
+}
 
 pub fn Board.is_solved(self) -> Bool {
   claim result == (@attempt() == vowels.pronounce(@puzzle.word))
@@ -57,25 +125,49 @@ pub fn Board.is_solved(self) -> Bool {
 }
 
 // Turns a lid clockwise, or the other way if `clicks` is negative.
-pub fn Board.turn(edit self, id: Int, clicks: Int) { @positions[id].clicks += clicks }
+pub fn Board.turn(edit self, id: Int, clicks: Int) {
+  claim @puzzle == old @puzzle and @order == old @order
+  claim @positions == (old @positions).with_item_at(id, Position {
+    ..old @positions[id],
+    clicks: old @positions[id].clicks + clicks,
+  })
+
+  @positions[id].clicks += clicks
+}
 
 // Puts a lid on the pot or the shelf, just above another one, or else at the bottom.
 pub fn Board.move(edit self, id: Int, is_on_pot: Bool, above: Int?) {
+  claim @puzzle == old @puzzle
+  claim @positions
+    == (old @positions).with_item_at(id, Position { ..old @positions[id], is_on_pot })
+
   // Changing only the order of the lids doesn't change the sound.
   claim if old @positions[id].is_on_pot == is_on_pot { @attempt() == old @attempt() }
 
   @positions[id].is_on_pot = is_on_pot
-  @order.retain(other => other != id)
+  @order.remove(@order.find(id) else panic("every lid is in the order"))
   @order.insert(@order.find_where(other => other == above) else @order.size, id)
 }
 
 // Moves a lid from the shelf to the top of the stack, or from the stack to the top of the shelf.
 pub fn Board.toggle(edit self, id: Int) {
+  claim @puzzle == old @puzzle
+  claim @positions == (old @positions).with_item_at(id, Position {
+    ..old @positions[id],
+    is_on_pot: not old @positions[id].is_on_pot,
+  })
+
   @move(id, not @positions[id].is_on_pot, @order.first_where(other => other != id))
 }
 
 // Puts one lid as the solution has it, and returns that lid.
 pub fn Board.hint(edit self) -> Int? {
+  claim @puzzle == old @puzzle and (result is none) == old @is_solved()
+  claim if result is some(id) {
+    old @setting()[id] != @puzzle.solution[id]
+      and @setting() == (old @setting()).with_item_at(id, @puzzle.solution[id])
+  }
+
   if @is_solved() { return none }
   setting = @setting()
   id = try @order.first_where(other => setting[other] != @puzzle.solution[other])
