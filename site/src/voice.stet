@@ -1,14 +1,11 @@
 // Plays the synthesizer's sounds, and keeps track of which blurp is being heard.
 import ./bands { Losses, Utterance }
+import ./parts { Part, sound_of }
 import ./speaker { Speaker }
 import ./synth
 
 // The player gets this long to make another move before the mud answers.
 const pause_after_move = 350ms
-
-// The target and the attempt are said a blurp at a time, and the word is a right attempt's vowels
-// run together.
-pub type Part = target | attempt | word
 
 pub data Sounding { part: Part, blurp: Int, losses: Losses }
 
@@ -33,10 +30,7 @@ pub action say(blurps: Utterance, parts: List<Part>, after_move: Bool = false) {
   fall_silent()
   if after_move { await sleep(pause_after_move) }
   for part in parts {
-    if not @is_muted {
-      Speaker.play(if part == :word { synth.slur(blurps) } else { synth.speak(blurps) })
-    }
-
+    if not @is_muted { play_part(part, blurps) }
     for blurp, losses in blurps {
       @sounding = Sounding { part, blurp, losses }
       await sleep(if part == :word { synth.slurred_beat } else { synth.beat })
@@ -51,7 +45,7 @@ pub action say(blurps: Utterance, parts: List<Part>, after_move: Bool = false) {
 // Plays one blurp that's no part of the puzzle, so nothing on the page moves for it.
 pub fn try_out(losses: Losses) {
   stop()
-  if not @is_muted and Speaker.wake() { Speaker.play(synth.speak([losses])) }
+  if not @is_muted and Speaker.wake() { play_part(:target, [losses]) }
 }
 
 pub fn stop() {
@@ -62,6 +56,14 @@ pub fn stop() {
 pub fn toggle_mute() {
   @is_muted = not @is_muted
   Speaker.hush()
+}
+
+// app.stet claims that nothing else plays a sound.
+fn play_part(part: Part, blurps: [Losses]) {
+  claim before Speaker.play(samples) { identical(samples, sound_of(part, blurps)) }
+  claim Speaker.play.calls.size == 1
+
+  Speaker.play(sound_of(part, blurps))
 }
 
 fn fall_silent() {

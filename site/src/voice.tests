@@ -1,6 +1,8 @@
-import test_tabs { css, wait }
+import random
+import test_tabs { BrowserTab, css, open_tab, wait }
+import ./lessons { Lesson }
 import ./listening { FakeSpeaker, played }
-import ./reading { open_puzzle, solve }
+import ./reading { notches, on_pot, on_shelf, open_puzzle, solve }
 import ./vowels
 
 test "a right attempt is the target's sound, sample for sample, and a wrong one isn't"
@@ -15,6 +17,63 @@ test "a right attempt is the target's sound, sample for sample, and a wrong one 
   expect target == right and target != bare
   expect bare == synth.speak([[0; 8], [0; 8], [0; 8]])
   expect word == synth.slur(vowels.pronounce([:oo, :ah, :ee]))
+}
+
+test "in every lesson, the solved mud sounds just like the frog, and then says the word"
+    with test_tabs, Speaker = FakeSpeaker {} {
+  set_time_limit(120s)
+  lesson = Lesson.all[each(0..12)]
+  tab = open_tab("/?puzzle={lesson.number()}")
+  tab.click("Hear the target")
+  for _ in 0..lesson.needed {
+    if tab.is_enabled("Hint") { tab.click("Hint") }
+  }
+
+  wait(6s)
+  tab.click("Say it again")
+  blurps = lesson.word.map(vowel => vowel.losses)
+  (apart, together) = (synth.speak(blurps), synth.slur(blurps))
+  expect played() == [apart, apart, together, together]
+}
+
+test "a key or a poke plays the same sound as the button" with test_tabs, Speaker = FakeSpeaker {} {
+  tab = open_puzzle()
+  for label in ["Stack Plum", "Hear the target", "Hear the mud", css(".frog"), css(".pot")] {
+    tab.click(label)
+  }
+
+  for key in ["t", "m"] { tab.press(key) }
+  [target, mud, ..] = played() else panic("the buttons should have played")
+  expect target != mud and played() == [target, mud, target, mud, target, mud]
+}
+
+// Adds up the digits on the rims of the lids that are listed on the pot.
+fn losses_shown(tab: BrowserTab) -> Utterance {
+  bare: Losses = [0; 8]
+  var blurps = List.filled(tab.count(css(".blurp")), bare)
+  for title in on_pot(tab) {
+    for blurp, digits in notches(tab, title.lower_ascii()) {
+      for band in 0..8 { blurps[blurp][band] += Int(digits[band] - '0') }
+    }
+  }
+
+  blurps
+}
+
+test "after each of a run of random moves, the mud says the sum of the rims shown on the pot"
+    with test_tabs, Speaker = FakeSpeaker {} {
+  set_time_limit(120s)
+  number = each(2, 6, 8, 12)
+  tab = open_tab("/?puzzle={number}")
+  titles = on_shelf(tab)
+  var rng = random.new(number)
+  for _ in 0..20 {
+    id = rng.below(titles.size)
+    moves = [css("#toggle-{id}"), "Turn {titles[id]} left", "Turn {titles[id]} right"]
+    tab.click(moves[rng.below(3)])
+    tab.click("Hear the mud")
+    expect played().last() == synth.speak(losses_shown(tab))
+  }
 }
 
 test "the mud answers a run of moves once, and ignores a turn on the shelf"
@@ -38,6 +97,17 @@ test "turning the sound off cuts it short, and the blurps still show"
   expect Speaker.hush.calls.size == hushes + 1
   tab.click("Hear the mud")
   expect played().size == 1 and tab.texts(css(".sounding b")) == ["oo"]
+}
+
+test "leaving a puzzle cuts its sound short, and nothing more of it is played"
+    with test_tabs, Speaker = FakeSpeaker {} {
+  tab = open_tab("/")
+  tab.click("Hint")
+  wait(1s)
+  hushes = Speaker.hush.calls.size
+  tab.click("Next lesson")
+  wait(5s)
+  expect Speaker.hush.calls.size == hushes + 1 and played().size == 1
 }
 
 test "a browser with no audio is told so" with test_tabs, Speaker = FakeSpeaker { works: false } {

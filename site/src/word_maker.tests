@@ -1,5 +1,8 @@
-import test_tabs { css, open_tab, role }
+import test_tabs { css, open_tab, role, wait }
+import ./listening { FakeSpeaker, played }
 import ./reading { notches, on_shelf, open_puzzle, solve }
+import ./speaker { Speaker }
+import ./synth
 
 with test_tabs
 
@@ -43,4 +46,21 @@ test "a solved word leads to another of the same size" {
   solve(tab)
   tab.click("Another word")
   expect on_shelf(tab).size == 4 and tab.count(css(".blurp")) == 3
+}
+
+test "each vowel's key plays that vowel alone" with Speaker = FakeSpeaker {} {
+  (first, second) = (Vowel.er, Vowel.all[each(0..7)])
+  tab = open_tab("/")
+  for label in ["Your own word", "Add {first.name}", "Add {second.name}"] { tab.click(label) }
+  expect played() == [synth.speak([first.losses]), synth.speak([second.losses])]
+  expect Speaker.wake.calls.size == 2
+}
+
+test "a vowel's key cuts off the mud, and is silent when the sound is off"
+    with Speaker = FakeSpeaker {} {
+  tab = open_puzzle()
+  for label in ["Stack Plum", "Your own word", "Add oo"] { tab.click(label) }
+  wait(5s)
+  for label in ["Close", "Sound", "Your own word", "Add ah"] { tab.click(label) }
+  expect played() == [synth.speak([Vowel.oo.losses])]
 }
