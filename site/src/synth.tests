@@ -1,5 +1,8 @@
 import ./bands { band_centers }
+import ./cutter { cut_puzzle }
+import ./lessons { Lesson }
 import ./lids { Sector }
+import ./puzzle { stack_for, utter }
 import ./vowels { Vowel, pronounce }
 
 const bare: Losses = [0; 8]
@@ -38,6 +41,53 @@ test "the sound loses 6 dB for each step, in every band" (notches: Sector) {
     lost = level(open, hertz) - level(covered, hertz)
     expect (lost - 6.02 * F64(losses[band])).abs() < 1.0
   }
+}
+
+// How many decibels each band of a blurp is below its loudest, once the pot's own slope is allowed
+// for. Anything below 24 dB is drowned out.
+fn measured_depths(losses: Losses) -> List<F64> {
+  (open, covered) = (speak([bare]), speak([losses]))
+  lost = band_centers.map(hertz => level(open, hertz) - level(covered, hertz))
+  least = lost.min() else 0.0
+  lost.map(decibels => min(decibels - least, 24.08))
+}
+
+test "deep notches don't spill into the bands that can be heard" (first: Sector, second: Sector) {
+  var losses = bare
+  for band in 0..8 { losses[band] = first[band] + second[band] }
+  least = losses.min() else 0
+  for band, depth in measured_depths(losses) {
+    expect (depth - 6.02 * F64(min(losses[band] - least, 4))).abs() < 1.0
+  }
+}
+
+fn measured_shift(first: Losses, second: Losses) -> F64 {
+  (ones, others) = (measured_depths(first), measured_depths(second))
+  shifts = List.filled_by(8, band => ones[band] - others[band])
+  (shifts.max() else 0.0) - (shifts.min() else 0.0)
+}
+
+// The fairness proof is about steps, and this is about the samples.
+test "in every lesson, one lid out of place shifts some blurp's balance by nearly 18 dB or more" {
+  set_time_limit(120s)
+  cut = cut_puzzle(Lesson.all[each(0..12)].recipe()) else panic("the lesson has no puzzle")
+  target = pronounce(cut.word)
+  for id in 0..cut.lids.size {
+    for turn in -1..cut.word.size {
+      var setting = copy cut.solution
+      setting[id] = if turn < 0 { none } else { some(turn) }
+      said = utter(stack_for(cut.lids, setting), cut.word.size)
+      expect said == target or any_blurp_differs(said, target)
+    }
+  }
+}
+
+fn any_blurp_differs(said: [Losses], target: [Losses]) -> Bool {
+  for blurp, losses in said {
+    if measured_shift(losses, target[blurp]) > 17.0 { return true }
+  }
+
+  false
 }
 
 // The ranges are wide enough for the usual measurements of men's vowels in American English.
@@ -83,4 +133,11 @@ test "a slurred word goes from its first vowel to its last, without a gap" {
   expect resonance(sound[1200..3600], 230, 3500) > 600
   expect resonance(sound[9000..], 230, 3500) < 400
   expect peak(sound[6000..6500]) > 0.08
+}
+
+test "a slurred word has each of its vowels in turn" {
+  sound = slur(pronounce([:ee, :ah, :oo, :aa, :ee]))
+  is_open =
+    List.filled_by(5, i => resonance(sound[i * 6240 + 2000..i * 6240 + 4240], 230, 950) > 600)
+  expect is_open == [false, true, false, true, false]
 }
