@@ -124,6 +124,17 @@ test "a hint in one puzzle isn't held against the next" {
   expect award_shown(tab) == ["★★☆ Solved with no hints"]
 }
 
+test "the curves stay off in the next puzzle, and having seen them in the last isn't held against it" {
+  tab = open_puzzle()
+  for label in ["Stack Plum", "Curves", "Lessons", css(".lessons li:first-child a")] {
+    tab.click(label)
+  }
+
+  expect tab.count(css(".blurp svg")) == 0
+  for label in ["Stack Copper", "Turn Copper right"] { tab.click(label) }
+  expect award_shown(tab) == ["★★★ Solved with no hints or curves"]
+}
+
 test "a solved lesson stays open, and the next visit starts at the one after" {
   tab = open_tab("/")
   tab.click("Hint")

@@ -88,6 +88,14 @@ test "the mud answers a run of moves once, and ignores a turn on the shelf"
     == [synth.speak([[3, 2, 0, 0, 0, 0, 0, 0], [0, 0, 2, 0, 2, 0, 1, 0], [0, 0, 0, 3, 2, 0, 0, 3]])]
 }
 
+test "the mud answers a lid that's dragged onto the pot" with test_tabs, Speaker = FakeSpeaker {} {
+  tab = open_puzzle()
+  tab.drag("Move Copper", css(".on-pot ul"))
+  wait(5s)
+  expect played()
+    == [synth.speak([[0, 0, 2, 0, 2, 0, 1, 0], [0, 0, 0, 3, 2, 0, 0, 3], [3, 2, 0, 0, 0, 0, 0, 0]])]
+}
+
 test "turning the sound off cuts it short, and the blurps still show"
     with test_tabs, Speaker = FakeSpeaker {} {
   tab = open_puzzle()
