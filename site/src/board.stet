@@ -96,22 +96,12 @@ proof fn setting_is_as_shown(board: Board, blurp: Int, band: Band) {
     == board.on_pot().sum(id => shown_notch(board, id, blurp, band))
 
   ids = range_list(0, board.positions.size)
-  prove every id in ids {
-    bite(board.puzzle.lids[id], board.setting()[id], blurp, band)
-      == if board.positions[id].is_on_pot { shown_notch(board, id, blurp, band) } else { 0 }
-  }
-
   sum_same(
     ids,
     id => bite(board.puzzle.lids[id], board.setting()[id], blurp, band),
     id => if board.positions[id].is_on_pot { shown_notch(board, id, blurp, band) } else { 0 },
   )
   filter_sum(ids, id => board.positions[id].is_on_pot, id => shown_notch(board, id, blurp, band))
-  permutation_sum(
-    board.on_pot(),
-    ids.filter(id => board.positions[id].is_on_pot),
-    id => shown_notch(board, id, blurp, band),
-  )
 }
 
 pub fn Board.is_solved(self) -> Bool {
@@ -170,11 +160,19 @@ pub fn Board.hint(edit self) -> Int? {
 
   if @is_solved() { return none }
   setting = @setting()
+
+  // These show that the search below always finds a lid.
+  prove setting != @puzzle.solution
+  prove every other in 0..setting.size { @order.has(other) }
+
   id = try @order.first_where(other => setting[other] != @puzzle.solution[other])
   place = @puzzle.solution[id]
   if @positions[id].is_on_pot != (place is not none) { @toggle(id) }
   if place is some(turn) {
     @turn(id, (turn - @positions[id].clicks).floor_mod(@puzzle.word.size))
+
+    // Without this step, the proof needs a long search.
+    prove @positions[id].clicks.floor_mod(@puzzle.word.size) == turn
   }
 
   id

@@ -56,16 +56,12 @@ pub proof fn no_wrong_setting_is_close(puzzle: Puzzle, setting: Setting, blurp: 
   }
 
   spec stack = stack_for(puzzle.lids, setting)
-  prove is_setting(setting, puzzle.lids.size, puzzle.word.size)
   prove is_clear_cut(puzzle.lids, setting, puzzle.word)
   prove every heard, vowel in puzzle.word {
     every b in 0..band_count {
       losses_through(stack, heard)[b] - vowel.losses[b] == excess(puzzle, setting, heard, b)
     }
   }
-
-  prove not says(stack, puzzle.word)
-  prove is_plainly_wrong(stack, puzzle.word)
 }
 
 pub proof fn the_solution_is_exact(puzzle: Puzzle, blurp: Int, band: Band) {
