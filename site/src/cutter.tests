@@ -79,3 +79,7 @@ test "the seeds that ran out of tries, when there were a thousand, find their pu
   expect tries_for([:oo, :oh], 17_792) == 1014
   expect tries_for([:oh, :oo], 15_541) == 1110
 }
+
+test "a long word that takes hundreds of tries finds its puzzle" {
+  expect tries_for([:oo, :oo, :oo, :oo, :oh], 1852) == 660
+}

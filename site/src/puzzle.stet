@@ -34,6 +34,7 @@ pub fn Puzzle.checked(word: Word, lids: List<Lid>, solution: Setting) -> Puzzle?
   if lids.any(lid => lid.sectors.size != word.size) { return none }
   if not is_setting(solution, lids.size, word.size) { return none }
   if not says(stack_for(lids, solution), word) { return none }
+  if find_miss_beside(lids, solution, word) is not none { return none }
   if find_near_miss(lids, [], word) is not none { return none }
   Puzzle { word, lids, solution }
 }
@@ -147,6 +148,25 @@ fn is_clear_cut(lids: [Lid], setting: Setting, word: [Vowel]) -> Bool {
 
 spec fn begins_with(setting: Setting, start: Setting) -> Bool {
   setting.size >= start.size and every i in 0..start.size { setting[i] == start[i] }
+}
+
+// Most unfair sets have a near miss with just one lid out of place. Looking there first saves a
+// search of every setting for each of the hundreds of sets that a hard word can take.
+fn find_miss_beside(lids: [Lid], solution: Setting, word: Word) -> Setting? {
+  proved require is_setting(solution, lids.size, word.size)
+  claim if result is some(miss) {
+    is_setting(miss, lids.size, word.size) and not is_clear_cut(lids, miss, word)
+  }
+
+  for id in 0..lids.size {
+    for turn in -1..word.size {
+      var setting = copy solution
+      setting[id] = if turn < 0 { none } else { some(turn) }
+      if not is_clear_cut(lids, setting, word) { return setting }
+    }
+  }
+
+  none
 }
 
 // Tries every setting that begins with `start`, and returns one that's wrong but sounds right.
