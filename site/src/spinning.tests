@@ -43,3 +43,25 @@ test "a touch that's interrupted lets go of the lid" {
   tab.point_at(rim, 340.0, 20.0)
   expect notches(tab, "copper")[0] == turned_right
 }
+
+test "a lid that's stacked by a key in mid-drag doesn't follow the pointer once it's let go" {
+  tab = open_puzzle()
+  tab.point_at(css(".lid-copper .rim"), 200.0, 20.0)
+  tab.pointer_down()
+  for key in ["s", "1"] { tab.press(key) }
+  tab.point_at(css("header h2"), 5.0, 5.0)
+  tab.pointer_up()
+  wait(1s)
+  tab.point_at(css(".lid-plum .rim"), 320.0, 20.0)
+  expect notches(tab, "copper")[0] == unturned
+}
+
+test "a finger keeps its lid while a second one touches another" {
+  tab = open_puzzle()
+  rim = css(".lid-copper .rim")
+  tab.finger_down(rim, 100.0, 20.0)
+  tab.finger_down(css(".lid-plum .rim"), 100.0, 20.0, finger: 2)
+  tab.finger_up(finger: 2)
+  tab.finger_move(rim, 220.0, 20.0)
+  expect notches(tab, "copper")[0] == turned_right
+}
