@@ -1,4 +1,4 @@
-import test_tabs { css, wait }
+import test_tabs { BrowserTab, css, wait }
 import ./reading { notches, on_shelf, open_puzzle }
 
 with test_tabs
@@ -64,4 +64,38 @@ test "a finger keeps its lid while a second one touches another" {
   tab.finger_up(finger: 2)
   tab.finger_move(rim, 220.0, 20.0)
   expect notches(tab, "copper")[0] == turned_right
+}
+
+fn all_rims(tab: BrowserTab) -> List<List<Text>> {
+  ["copper", "cobalt", "straw", "plum"].map(glaze => notches(tab, glaze))
+}
+
+fn sweep_over_lids(tab: BrowserTab) {
+  for x in [100.0, 220.0, 340.0] {
+    before = all_rims(tab)
+    tab.point_at(css(".lid-straw .rim"), x, 20.0)
+    expect all_rims(tab) == before
+  }
+}
+
+// The keys can lift, stack or restack any lid while one is held, which redraws the rows.
+test "whatever happens during a drag, no lid turns unless the press that's down began on it" {
+  set_time_limit(120s)
+  (target, x, y) = each((css(".lid-copper .rim"), 200.0, 20.0), (css(".scene svg"), 230.0, 340.0))
+  keys = each("t", "s 1", "s 1 s 1", "s 2", "s 4 s 4")
+  tab = open_puzzle()
+  for label in ["Stack Copper", "Stack Plum"] { tab.click(label) }
+  wait(1s)
+  tab.point_at(target, x, y)
+  tab.pointer_down()
+  for key in keys.split(' ') { tab.press(key) }
+  wait(1s)
+  tab.point_at(css("header h2"), 5.0, 5.0)
+  tab.pointer_up()
+
+  // A press that begins on the heading is carried across a rim, and then the bare pointer is.
+  tab.pointer_down()
+  sweep_over_lids(tab)
+  tab.pointer_up()
+  sweep_over_lids(tab)
 }
