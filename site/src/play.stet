@@ -43,7 +43,7 @@ task follow_address {
 
   if @wanted == @challenge { return }
   voice.stop()
-  spinning.let_go()
+  spinning.let_all_go()
   @challenge = @wanted
   @game = deal(@wanted)
   @help = Help(@saved_curves.value)

@@ -92,8 +92,6 @@ view Rim(id: Int, lid: Lid) {
       min(event.width / F64(lid.sectors.size), longest_stride),
     )}
     on.pointermove={spinning.follow(event)}
-    on.pointerup={spinning.let_go()}
-    on.pointercancel={spinning.let_go()}
   >
     for blurp in 0..lid.sectors.size {
       sector = lid.sector_for(blurp)

@@ -57,8 +57,6 @@ view StackedLid(id: Int, y: Int, spindle_top: Int) {
     style.translate="200px {y}px"
     on.pointerdown={spinning.grab(id, event, drag_stride)}
     on.pointermove={spinning.follow(event)}
-    on.pointerup={spinning.let_go()}
-    on.pointercancel={spinning.let_go()}
   >
     <g class="underside" transform="translate(0 7)">
       <Tilted lid={@lid} clicks={@lid.turn - @blurps_said}/>
