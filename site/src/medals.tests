@@ -114,6 +114,16 @@ test "each hint places one lid and says which, until the puzzle is solved" {
   expect award_shown(tab) == ["★☆☆ Solved with a hint"] and tab.is_disabled("Hint")
 }
 
+// "Yo-yo" is said with Copper, Cobalt and Moss all turned once, or all turned three times.
+test "a hint finishes whichever right answer the player is one lid from" {
+  direction = each("left", "right")
+  tab = open_tab("/?puzzle=8")
+  for title in ["Copper", "Cobalt"] { tab.click("Turn {title} {direction}") }
+  for title in ["Copper", "Cobalt", "Moss"] { tab.click("Stack {title}") }
+  tab.click("Hint")
+  expect tab.texts(css(".victory q")) == ["Yo-yo"]
+}
+
 test "a hint in one puzzle isn't held against the next" {
   tab = open_puzzle()
   tab.click("Lessons")
