@@ -2,7 +2,9 @@
 import ./bands { Band, Utterance, band_count }
 import ./hearing
 import ./lids { Lid }
-import ./puzzle { Puzzle, Setting, bite, is_setting, says, stack_for, total_bite, utter }
+import ./puzzle {
+  Puzzle, Setting, bite, is_answer, is_setting, lids_between, says, stack_for, total_bite, utter,
+}
 import ./vowels
 
 // `clicks` counts every sector that a lid has been turned by, so that its picture can go on round
@@ -156,6 +158,17 @@ pub fn Board.hint(edit self) -> Int? {
   claim if result is some(id) {
     old @setting()[id] != @puzzle.solution[id]
       and @setting() == (old @setting()).with_item_at(id, @puzzle.solution[id])
+  }
+
+  // A hint is never wasted: it leaves the board nearer to a right answer than it was to any.
+  claim if result is not none {
+    any goal: Setting {
+      is_answer(@puzzle.lids, goal, @puzzle.word) and every other: Setting {
+        if is_answer(@puzzle.lids, other, @puzzle.word) {
+          lids_between(@setting(), goal) < lids_between(old @setting(), other)
+        }
+      }
+    }
   }
 
   if @is_solved() { return none }

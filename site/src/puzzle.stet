@@ -77,6 +77,19 @@ pub spec fn excess(puzzle: Puzzle, setting: Setting, blurp: Int, band: Band) -> 
   total_bite(puzzle.lids, setting, blurp, band) - puzzle.word[blurp].losses[band]
 }
 
+// A word that repeats itself has several right answers, and any word may have them by chance.
+pub spec fn is_answer(lids: [Lid], setting: Setting, word: [Vowel]) -> Bool {
+  is_setting(setting, lids.size, word.size) and says(stack_for(lids, setting), word)
+}
+
+// How many lids would have to be moved or turned to get from one setting to the other.
+pub fn lids_between(first: Setting, second: Setting) -> Int {
+  require first.size == second.size
+  claim result == range_list(0, first.size).count(id => first[id] != second[id])
+
+  List.filled_by(first.size, id => id).count(id => first[id] != second[id])
+}
+
 pub fn is_setting(setting: Setting, lid_count: Int, sector_count: Int) -> Bool {
   claim if sector_count > 0 {
     result
