@@ -152,12 +152,13 @@ pub fn Board.toggle(edit self, id: Int) {
   @move(id, not @positions[id].is_on_pot, @order.first_where(other => other != id))
 }
 
-// Puts one lid as the solution has it, and returns that lid.
+// Puts one lid as the nearest right answer has it, and returns that lid.
 pub fn Board.hint(edit self) -> Int? {
   claim @puzzle == old @puzzle and (result is none) == old @is_solved()
   claim if result is some(id) {
-    old @setting()[id] != @puzzle.solution[id]
-      and @setting() == (old @setting()).with_item_at(id, @puzzle.solution[id])
+    nearest = @puzzle.nearest_answer(old @setting())
+    old @setting()[id] != nearest[id]
+      and @setting() == (old @setting()).with_item_at(id, nearest[id])
   }
 
   // A hint is never wasted: it leaves the board nearer to a right answer than it was to any.
@@ -173,13 +174,14 @@ pub fn Board.hint(edit self) -> Int? {
 
   if @is_solved() { return none }
   setting = @setting()
+  answer = @puzzle.nearest_answer(setting)
 
   // These show that the search below always finds a lid.
-  prove setting != @puzzle.solution
+  prove setting != answer
   prove every other in 0..setting.size { @order.has(other) }
 
-  id = try @order.first_where(other => setting[other] != @puzzle.solution[other])
-  place = @puzzle.solution[id]
+  id = try @order.first_where(other => setting[other] != answer[other])
+  place = answer[id]
   if @positions[id].is_on_pot != (place is not none) { @toggle(id) }
   if place is some(turn) {
     @turn(id, (turn - @positions[id].clicks).floor_mod(@puzzle.word.size))
@@ -188,5 +190,20 @@ pub fn Board.hint(edit self) -> Int? {
     prove @positions[id].clicks.floor_mod(@puzzle.word.size) == turn
   }
 
+  proof one_lid_nearer(setting, @setting(), answer, id)
+  prove every other: Setting {
+    if is_answer(@puzzle.lids, other, @puzzle.word) {
+      lids_between(@setting(), answer) < lids_between(setting, other)
+    }
+  }
+
   id
+}
+
+proof fn one_lid_nearer(from: Setting, to: Setting, goal: Setting, id: Int) {
+  require from.size == goal.size and 0 <= id < from.size
+  require from[id] != goal[id] and to == from.with_item_at(id, goal[id])
+  claim lids_between(to, goal) == lids_between(from, goal) - 1
+
+  count_differs_at(range_list(0, from.size), id, i => from[i] != goal[i], i => to[i] != goal[i])
 }

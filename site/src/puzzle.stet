@@ -11,8 +11,10 @@ pub type Puzzle {
   pub readonly word: Word,
   pub readonly lids: List<Lid>,
   pub readonly solution: Setting,
+  answers: List<Setting>,
 }
   claim is_fair(@word, @lids, @solution)
+  claim every setting: Setting { @answers.has(setting) == is_answer(@lids, setting, @word) }
 
 // Each lid has a sector for each blurp, the solution says the word, and every setting that doesn't
 // say it can be told from it.
@@ -35,8 +37,22 @@ pub fn Puzzle.checked(word: Word, lids: List<Lid>, solution: Setting) -> Puzzle?
   if not is_setting(solution, lids.size, word.size) { return none }
   if not says(stack_for(lids, solution), word) { return none }
   if find_miss_beside(lids, solution, word) is not none { return none }
-  if find_near_miss(lids, [], word) is not none { return none }
-  Puzzle { word, lids, solution }
+  var answers = List<Setting>()
+  if find_near_miss(lids, [], word, edit answers) is not none { return none }
+  Puzzle { word, lids, solution, answers }
+}
+
+// The right answer that has the most lids as they are in this setting.
+pub fn Puzzle.nearest_answer(self, setting: Setting) -> Setting {
+  require setting.size == @lids.size
+  claim is_answer(@lids, result, @word)
+  claim every other: Setting {
+    if is_answer(@lids, other, @word) {
+      lids_between(setting, result) <= lids_between(setting, other)
+    }
+  }
+
+  @answers.min_by(answer => lids_between(setting, answer)) else panic("the solution is an answer")
 }
 
 // What fairness comes to for a player, in the notches' own numbers: a setting that's wrong anywhere
@@ -183,7 +199,13 @@ fn find_miss_beside(lids: [Lid], solution: Setting, word: Word) -> Setting? {
 }
 
 // Tries every setting that begins with `start`, and returns one that's wrong but sounds right.
-fn find_near_miss(lids: [Lid], start: Setting, word: [Vowel]) -> Setting? {
+// The right ones that it meets are added to `answers`.
+fn find_near_miss(
+  lids: [Lid],
+  start: Setting,
+  word: [Vowel],
+  edit answers: List<Setting>,
+) -> Setting? {
   require start.size <= lids.size and word.size > 0
   proved require is_setting(start, start.size, word.size)
   claim if result is some(miss) {
@@ -198,11 +220,23 @@ fn find_near_miss(lids: [Lid], start: Setting, word: [Vowel]) -> Setting? {
     }
   }
 
-  if start.size == lids.size {
-    return if is_clear_cut(lids, start, word) { none } else { start }
+  claim if result is none {
+    every setting: Setting {
+      answers.has(setting)
+        == ((old answers).has(setting)
+          or (is_answer(lids, setting, word) and begins_with(setting, start)))
+    }
   }
 
-  if find_near_miss(lids, copy start + [none], word) is some(miss) { return miss }
+  if start.size == lids.size {
+    stack = stack_for(lids, start)
+    if is_plainly_wrong(stack, word) { return none }
+    if not says(stack, word) { return start }
+    answers.push(start)
+    return none
+  }
+
+  if find_near_miss(lids, copy start + [none], word, edit answers) is some(miss) { return miss }
   for turn in 0..word.size {
     invariant every setting: Setting {
       if is_setting(setting, lids.size, word.size) and begins_with(setting, start) {
@@ -210,7 +244,17 @@ fn find_near_miss(lids: [Lid], start: Setting, word: [Vowel]) -> Setting? {
       }
     }
 
-    if find_near_miss(lids, copy start + [some(turn)], word) is some(miss) { return miss }
+    invariant every setting: Setting {
+      answers.has(setting)
+        == ((old answers).has(setting)
+          or (is_answer(lids, setting, word)
+            and begins_with(setting, start)
+            and (setting[start.size] else -1) < turn))
+    }
+
+    if find_near_miss(lids, copy start + [some(turn)], word, edit answers) is some(miss) {
+      return miss
+    }
   }
 
   none
