@@ -83,3 +83,9 @@ test "the seeds that ran out of tries, when there were a thousand, find their pu
 test "a long word that takes hundreds of tries finds its puzzle" {
   expect tries_for([:oo, :oo, :oo, :oo, :oh], 1852) == 660
 }
+
+test "no lid is left without a notch, though this seed's first fair set had one" {
+  recipe = Recipe { word: [:ah, :aa], needed: 4, spares: 0, seed: 87 }
+  cut = cut_puzzle(recipe) else panic("no fair puzzle was found")
+  expect cut.lids.all(lid => lid.sectors.any(sector => sector.any(notch => notch > 0)))
+}
