@@ -17,13 +17,17 @@ pub type Puzzle {
   claim every setting: Setting { @answers.has(setting) == is_answer(@lids, setting, @word) }
 
 // Each lid has a sector for each blurp, the solution says the word, and every setting that doesn't
-// say it can be told from it.
+// say it can be told from it. The player is told how many lids to use, so every answer has to
+// agree.
 pub spec fn is_fair(word: Word, lids: List<Lid>, solution: Setting) -> Bool {
   (every lid in lids { lid.sectors.size == word.size })
     and is_setting(solution, lids.size, word.size)
     and says(stack_for(lids, solution), word)
-    and every setting: Setting {
+    and (every setting: Setting {
       if is_setting(setting, lids.size, word.size) { is_clear_cut(lids, setting, word) }
+    })
+    and every setting: Setting {
+      if is_answer(lids, setting, word) { lids_used(setting) == lids_used(solution) }
     }
 }
 
@@ -97,6 +101,8 @@ pub spec fn excess(puzzle: Puzzle, setting: Setting, blurp: Int, band: Band) -> 
 pub spec fn is_answer(lids: [Lid], setting: Setting, word: [Vowel]) -> Bool {
   is_setting(setting, lids.size, word.size) and says(stack_for(lids, setting), word)
 }
+
+fn lids_used(setting: Setting) -> Int { setting.count(place => place is not none) }
 
 // How many lids would have to be moved or turned to get from one setting to the other.
 pub fn lids_between(first: Setting, second: Setting) -> Int {

@@ -48,3 +48,7 @@ test "a lid that hasn't one sector for each blurp is rejected" {
   expect with_spare([deep, deep]) is not none
   expect with_spare(List.filled(each(1, 3), deep)) is none
 }
+
+test "a lid with no notches is rejected, since the word is said with it or without it" {
+  expect with_spare([blank, blank]) is none
+}
