@@ -43,6 +43,7 @@ pub fn Puzzle.checked(word: Word, lids: List<Lid>, solution: Setting) -> Puzzle?
   if find_miss_beside(lids, solution, word) is not none { return none }
   var answers = List<Setting>()
   if find_near_miss(lids, [], word, edit answers) is not none { return none }
+  if answers.any(answer => lids_used(answer) != lids_used(solution)) { return none }
   Puzzle { word, lids, solution, answers }
 }
 
