@@ -1,4 +1,4 @@
-import test_tabs { css, open_tab }
+import test_tabs { css, open_tab, wait }
 
 with test_tabs
 
@@ -41,4 +41,12 @@ test "the game can be played when nothing can be saved" {
 test "random use doesn't break the page" {
   set_time_limit(120s)
   open_tab("/?puzzle=4").run_random_steps(80)
+}
+
+test "the last lid's button isn't hidden by the victory when Tab reaches it" {
+  tab = open_tab("/?puzzle=12")
+  for _ in 0..4 { tab.click("Hint") }
+  wait(1s)
+  tab.press_in("Move Chalk", "tab")
+  expect not tab.bounding_box(css(":focus")).overlaps(tab.bounding_box(css(".victory")))
 }
