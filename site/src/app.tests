@@ -50,3 +50,19 @@ test "the last lid's button isn't hidden by the victory when Tab reaches it" {
   tab.press_in("Move Chalk", "tab")
   expect not tab.bounding_box(css(":focus")).overlaps(tab.bounding_box(css(".victory")))
 }
+
+test "nothing that stays on the screen covers a lid's control that has the focus" {
+  set_time_limit(120s)
+  (width, height) = each((340, 560), (720, 900), (1280, 640))
+  tab = open_tab("/?puzzle=12")
+  tab.resize(width, height)
+  for _ in 0..4 { tab.click("Hint") }
+  wait(1s)
+  count = tab.count(css(".rack button"))
+  tab.focus("Sound")
+  for key in List.filled(count, "tab") + List.filled(count - 1, "shift+tab") {
+    tab.press(key)
+    focused = tab.bounding_box(css(".rack :focus"))
+    expect not tab.bounding_boxes(css(".charts, .victory")).any(cover => cover.overlaps(focused))
+  }
+}
