@@ -15,6 +15,9 @@
 .outcome { position: sticky; bottom: 0; z-index: 3; }
 .outcome:not(:empty) { padding-bottom: 10px; background: linear-gradient(transparent, var(--night) 30%); }
 
+/* This keeps a button that gets the focus clear of the victory. */
+.bench:has(.outcome:not(:empty)) :global(.rack button) { scroll-margin-bottom: 150px; }
+
 /* A puzzle with few lids has room to show them larger. */
 @media (width >= 700px) and (height >= 740px) {
   .roomy { --gutter: 240px; --dial-size: 80px; }

@@ -49,8 +49,8 @@ h2 {
 .controls b { font: 700 0.9rem var(--font-heading); }
 .buttons { display: flex; gap: 3px; color: var(--foreground); }
 
-/* This keeps a button that gets the focus clear of the charts. */
-.buttons button { scroll-margin-top: 280px; }
+/* This keeps a button or a handle that gets the focus clear of the charts. */
+.rack :global(button) { scroll-margin-top: 280px; }
 
 .toggle { width: 3.5rem; padding-inline: 0; }
 .on-shelf .toggle { box-shadow: inset 0 0 0 1px var(--primary); color: var(--primary-text); }
