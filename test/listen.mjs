@@ -82,6 +82,28 @@ await withTab({ script, extraFiles: { "/recorder.js": support("recorder.js") } }
   const errors = solved.map((sample, at) => sample - wanted[at]);
   assert.ok(peak(errors) < 1e-6, `a right attempt differs from the target by ${peak(errors)}`);
 
+  // Switches the sound off during a blurp, and returns the next 10 ms with the same part of the
+  // target. A slow machine may miss and hit a gap between two blurps, so this tries again.
+  async function cutShort() {
+    for (let tries = 0; tries < 20; tries++) {
+      const from = await start("Hear the target");
+      await record(from, 0.1);
+      await tab.click("Sound");
+      const sound = await record(from, 3 * beatSeconds);
+      await tab.click("Sound");
+      const cut = wanted.findIndex((sample, at) => Math.abs(sample - sound[at]) > 1e-4);
+      const seconds = (cut / rate) % beatSeconds;
+      if (0.08 < seconds && seconds < 0.38) {
+        return [sound, wanted].map((whole) => whole.slice(cut, cut + 0.01 * rate));
+      }
+    }
+
+    assert.fail("the switch never cut a blurp short");
+  }
+
+  const [fading, uncut] = await cutShort();
+  assert.ok(peak(fading) > 0.2 * peak(uncut), "a sound stops dead, which clicks");
+
   // If a sound didn't stop the one before, that one would play on after the switch.
   await tab.click("Hear the mud");
   await tab.click("Hear the target");
