@@ -191,6 +191,8 @@ pub fn Board.hint(edit self) -> Int? {
   }
 
   proof one_lid_nearer(setting, @setting(), answer, id)
+
+  // No answer was nearer than this one, and it's now nearer still.
   prove every other: Setting {
     if is_answer(@puzzle.lids, other, @puzzle.word) {
       lids_between(@setting(), answer) < lids_between(setting, other)

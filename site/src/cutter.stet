@@ -48,7 +48,8 @@ pub fn search(recipe: Recipe) -> Found? {
 fn cut_pieces(recipe: Recipe, edit rng: Rng) -> List<Piece> {
   var pieces = List<Piece>()
   for lid in cut_set(recipe.word, recipe.needed, edit rng) {
-    // The first lid never starts out right, so that stacking alone doesn't solve the puzzle.
+    // The first lid starts out turned away, so that stacking alone seldom solves the puzzle. It
+    // still can if there's another right answer, as there is when the word repeats one vowel.
     turn = rng.between(if pieces.is_empty() { 1 } else { 0 }, recipe.word.size - 1)
     pieces.push(Piece { lid: wound_back(lid, turn), place: turn })
   }
