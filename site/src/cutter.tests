@@ -1,3 +1,5 @@
+import ./reading { notches_cut }
+
 // These add up the notches and judge the result by themselves, without the code that they check.
 fn plain_losses(cut: Puzzle, setting: [Int?], blurp: Int) -> List<Int> {
   var totals = List.filled(8, 0)
@@ -53,6 +55,15 @@ test "a recipe always gives the same lids, and another seed gives others" {
   recipe = Recipe { word: [:oo, :ah, :ee], needed: 3, spares: 1, seed: 7 }
   expect cut_puzzle(recipe) == cut_puzzle(recipe)
   expect cut_puzzle(recipe) != cut_puzzle(Recipe { ..recipe, seed: 8 })
+}
+
+test "a link that's been shared keeps its lids, notch for notch" {
+  expect notches_cut(Recipe { word: [:oo, :ah, :ee], needed: 3, spares: 1, seed: 7 }) == [
+    "00202010 00032003 32000000",
+    "40441000 00056014 32000000",
+    "00202663 00000234 00020001",
+    "00003300 04444400 03022000",
+  ]
 }
 
 fn tries_for(word: Word, seed: Int) -> Int {

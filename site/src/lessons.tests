@@ -1,5 +1,6 @@
 import ./cutter { cut_puzzle }
 import ./lids { Lid }
+import ./reading { notches_cut }
 
 // In how many of its turns a lid cuts no band too deep.
 fn fits(lid: Lid, word: Word) -> Int {
@@ -25,4 +26,55 @@ test "every lesson has a fair puzzle" {
 
 test "as its tip says, the first spare spoils a vowel whichever way it's turned" {
   expect fits_of(:wow).count(ways => ways == 0) == 1
+}
+
+// Players know these lids, so a change to the cutter or the ear mustn't replace them unnoticed.
+test "the lessons keep their lids, notch for notch" {
+  expect notches_cut(Lesson.why.recipe()) == ["32003534 04666411 03256666"]
+  expect notches_cut(Lesson.whee.recipe()) == ["00004443 00612410", "04054001 03252223"]
+  expect notches_cut(Lesson.yeah.recipe())
+    == ["00030023 00106001 20044013", "32003000 04560410 00310100"]
+  expect notches_cut(Lesson.wow.recipe())
+    == ["03243043 00254660 00000534", "00013623 03002006 32003000", "03220666 30003200 33014066"]
+  expect notches_cut(Lesson.hour.recipe())
+    == ["00000003 00044024 00000103", "03212200 20330000 00003531", "00000442 00000053 32000000"]
+  expect notches_cut(Lesson.yay.recipe()) == [
+    "00004013 02520001 00015000",
+    "00022200 04621000 20050000",
+    "02124210 00030411 00300100",
+    "30000411 01000001 20310000",
+  ]
+  expect notches_cut(Lesson.wire.recipe()) == [
+    "00020001 20000033 00202663 00000234",
+    "00000500 03630000 00300001 30002004",
+    "00202010 00030002 00032003 32000000",
+    "04444400 00300121 03022000 00003300",
+  ]
+  expect notches_cut(Lesson.yo_yo.recipe()) == [
+    "20100030 04530011 00001600 04550100",
+    "00030004 00003400 20100050 00110001",
+    "04036622 00041010 20000055 00203200",
+    "04000001 20100031 33600001 00104005",
+    "00006622 00133000 00035006 00006310",
+  ]
+  expect notches_cut(Lesson.away.recipe()) == [
+    "30001000 00040060 00020010 00220000",
+    "00002000 00002304 00300003 03330000",
+    "20020000 01116410 02000000 03200002",
+    "00000001 00000534 00014300 00014100",
+  ]
+  expect notches_cut(Lesson.oh_yeah.recipe()) == [
+    "02003300 20200100 00003000 00000500",
+    "00000003 00001410 02003310 03030100",
+    "20002130 00010011 00010010 00030000",
+    "00042001 02000000 00000022 02353000",
+    "00102002 30000023 00134004 00300100",
+  ]
+  expect notches_cut(Lesson.iowa.recipe()) == [
+    "04000000 00000604 00000120 00000100 02000000",
+    "00220500 32000000 30000004 00003000 20100000",
+    "00001434 00000530 00663310 00012002 03034044",
+    "00000101 00024050 00002002 00002000 00003000",
+    "32000000 00004000 00000004 00000220 30300101",
+  ]
 }

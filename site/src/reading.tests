@@ -1,5 +1,6 @@
-// Helpers that read the page's figures back, for the page tests.
+// Helpers that read a puzzle's figures back, most of them from the page.
 import test_tabs { BrowserTab, css, open_tab }
+import ./cutter { Recipe, cut_puzzle }
 
 // This puzzle is "oo ah ee". Its solution has Copper turned twice, Straw as it is and Plum turned
 // once, and Cobalt is a spare.
@@ -23,4 +24,10 @@ pub fn verdicts(tab: BrowserTab) -> List<Text> { tab.texts(css(".verdict small")
 pub fn notches(tab: BrowserTab, glaze: Str) -> List<Text> {
   digits = tab.texts(css(".lid-{glaze} .digits span"))
   List.filled_by(digits.size / 8, i => digits[i * 8..i * 8 + 8].join(""))
+}
+
+// Each lid that a recipe gives, as a run of digits for each of its sectors.
+pub fn notches_cut(recipe: Recipe) -> List<Text> {
+  cut = cut_puzzle(recipe) else panic("no fair puzzle was found")
+  cut.lids.map(lid => lid.sectors.map(sector => sector.map(notch => "{notch}").join("")).join(" "))
 }
