@@ -1,4 +1,4 @@
-import test_tabs { css }
+import test_tabs { css, open_tab }
 import ./reading { open_puzzle }
 
 with test_tabs
@@ -17,4 +17,13 @@ test "a chart marks which bands are cut too little or too much, and says the sam
   expect tab.name_of(css(chart))
     == "From low to high, the target cuts 3, 2, 0, 0, 3, 5, 3, 4."
       + " The lids cut 0, 0, 0, 3, 2, 0, 0, 3."
+}
+
+test "a blurp is captioned as like a vowel if the pot's own slope hides the difference" {
+  tab = open_tab("/?puzzle=5")
+  for label in ["Turn Cobalt right", "Turn Straw right", "Stack Cobalt", "Stack Straw"] {
+    tab.click(label)
+  }
+
+  expect tab.texts(css(".verdict q")) == ["ah-ish", "blurp", "er-ish"]
 }

@@ -37,6 +37,18 @@ test "a spare lid is rejected if, at just one turn, its deep notches are drowned
   expect with_spare([blank, high]) is none
 }
 
+// Stacked unturned, these miss "ah oo" only in the three highest bands.
+test "lids are rejected if a wrong setting differs only where the pot's own slope drowns it" {
+  lids = [
+    Lid { sectors: [[1, 2, 0, 0, 3, 0, 0, 0], [0, 0, 0, 0, 1, 4, 4, 4]] },
+    Lid { sectors: [[0, 0, 0, 0, 0, 2, 2, 2], [0, 0, 0, 0, 0, 1, 0, 4]] },
+    Lid { sectors: [[2, 0, 0, 0, 0, 4, 3, 0], [0, 3, 2, 5, 5, 0, 0, 0]] },
+  ]
+
+  expect says(stack_for(lids, [0, 1, 0]), [:ah, :oo])
+  expect Puzzle.checked([:ah, :oo], lids, [0, 1, 0]) is none
+}
+
 test "a second way to say the word exactly isn't a wrong setting" {
   whole = Lid { sectors: [[3, 2, 0, 0, 3, 5, 3, 4], [3, 2, 0, 0, 3, 5, 3, 4]] }
   expect Puzzle.checked([:ah, :ah], [whole], [0]) is not none
