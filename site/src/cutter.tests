@@ -1,3 +1,4 @@
+import ./lessons
 import ./reading { notches_cut }
 
 // These add up the notches and judge the result by themselves, without the code that they check.
@@ -12,16 +13,33 @@ fn plain_losses(cut: Puzzle, setting: [Int?], blurp: Int) -> List<Int> {
   totals
 }
 
-// The most that the balance between two bands is off, in any blurp, or none if nothing's off.
-fn worst_imbalance(cut: Puzzle, setting: [Int?]) -> Int? {
-  var imbalances = List<Int>()
+fn is_exact(cut: Puzzle, setting: [Int?]) -> Bool {
   for blurp, vowel in cut.word {
-    losses = plain_losses(cut, setting, blurp)
-    errors = List.filled_by(8, band => losses[band] - vowel.losses[band]).sorted()
-    if errors.any(error => error != 0) { imbalances.push(errors[7] - errors[0]) }
+    if plain_losses(cut, setting, blurp)[..] != vowel.losses[..] { return false }
   }
 
-  imbalances.max()
+  true
+}
+
+// How many tenths of a decibel each band of the sound that's played seems to be below its loudest.
+fn real_depths(losses: [Int]) -> List<Int> {
+  slope = [0, 11, 28, 50, 67, 86, 107, 132]
+  real = List.filled_by(8, band => 60 * losses[band] + slope[band])
+  loudest = real.min() else 0
+  real.map(loss => min(loss - loudest, 240))
+}
+
+// Whether some blurp's balance is off by three steps, and by 12 dB in the sound that's played.
+fn sounds_wrong(cut: Puzzle, setting: [Int?]) -> Bool {
+  for blurp, vowel in cut.word {
+    losses = plain_losses(cut, setting, blurp)
+    (said, wanted) = (real_depths(losses), real_depths(vowel.losses))
+    errors = List.filled_by(8, band => losses[band] - vowel.losses[band]).sorted()
+    shifts = List.filled_by(8, band => said[band] - wanted[band]).sorted()
+    if errors[7] - errors[0] >= 3 and shifts[7] - shifts[0] >= 120 { return true }
+  }
+
+  false
 }
 
 fn setting_number(cut: Puzzle, number: Int) -> List<Int?> {
@@ -30,20 +48,37 @@ fn setting_number(cut: Puzzle, number: Int) -> List<Int?> {
   digits.map(digit => if digit == 0 { none } else { some(digit - 1) })
 }
 
-test "every recipe gives a puzzle of its size, and no wrong setting of it is close" (
-  recipe: Recipe,
-) {
-  set_time_limit(120s)
+fn expect_fair_puzzle(recipe: Recipe) {
   cut = cut_puzzle(recipe) else panic("no fair puzzle was found")
   expect cut.word == recipe.word
   expect cut.lids.size == recipe.needed + recipe.spares
   expect cut.lids.all(lid => lid.sectors.size == recipe.word.size)
   expect cut.solution.count(place => place is not none) == recipe.needed
   expect cut.solution.any(place => (place else 0) != 0)
-  expect worst_imbalance(cut, cut.solution) is none
+  expect is_exact(cut, cut.solution)
   for number in 0..(cut.word.size + 1).pow(cut.lids.size) {
-    expect (worst_imbalance(cut, setting_number(cut, number)) else 3) >= 3
+    setting = setting_number(cut, number)
+    expect sounds_wrong(cut, setting) or is_exact(cut, setting)
   }
+}
+
+test "every recipe gives a puzzle of its size, and no wrong setting of it is close" (
+  recipe: Recipe,
+) {
+  set_time_limit(120s)
+  expect_fair_puzzle(recipe)
+}
+
+test "so do the recipes that only the pot's own slope makes harder" {
+  set_time_limit(120s)
+  expect_fair_puzzle(
+    each(
+      Recipe { word: [:ah, :oo], needed: 3, spares: 0, seed: 22 },
+      Recipe { word: [:er, :aa, :er], needed: 4, spares: 1, seed: 168 },
+      Recipe { word: [:oo, :oo, :oo, :oo, :oh], needed: 4, spares: 2, seed: 1852 },
+      lessons.Lesson.i_owe_you.recipe(),
+    )
+  )
 }
 
 test "a word that repeats one vowel can be cut with the most lids" {

@@ -31,12 +31,48 @@ spec fn balance(losses: Losses, band: Band, other: Band) -> Int {
   min(losses[band], drowned) - min(losses[other], drowned)
 }
 
-pub fn can_tell_apart(first: Losses, second: Losses) -> Bool {
-  claim result == any band in 0..band_count {
+// What a band really loses, in tenths of a decibel: 6 dB for each step, plus the bare pot's own.
+spec fn real_loss(losses: [Int], band: Int) -> Int {
+  require losses.size == band_count and 0 <= band < band_count
+
+  60 * losses[band] + [0, 11, 28, 50, 67, 86, 107, 132][band]
+}
+
+// The real loss of the loudest band, among this one and those below it.
+spec fn least_real_loss(losses: [Int], last: Int) -> Int {
+  require losses.size == band_count and 0 <= last < band_count
+  claim any band in 0..=last { real_loss(losses, band) == result }
+  claim every band in 0..=last { real_loss(losses, band) >= result }
+
+  if last == 0 { return real_loss(losses, 0) }
+  min(least_real_loss(losses, last - 1), real_loss(losses, last))
+}
+
+// How many tenths of a decibel one band seems to be below another, in the sound that's played.
+spec fn real_balance(losses: [Int], band: Band, other: Band) -> Int {
+  require losses.size == band_count
+
+  drowned = least_real_loss(losses, band_count - 1) + 240
+  min(real_loss(losses, band), drowned) - min(real_loss(losses, other), drowned)
+}
+
+pub spec fn differ_by_12_db(first: [Int], second: [Int]) -> Bool {
+  require first.size == band_count and second.size == band_count
+
+  any band in 0..band_count {
     any other in 0..band_count {
-      balance(first, band, other) - balance(second, band, other) >= 3
+      real_balance(first, band, other) - real_balance(second, band, other) >= 120
     }
   }
+}
+
+pub fn can_tell_apart(first: Losses, second: Losses) -> Bool {
+  claim result
+    == (differ_by_12_db(first, second) and any band in 0..band_count {
+      any other in 0..band_count {
+        balance(first, band, other) - balance(second, band, other) >= 3
+      }
+    })
 
   // Drowning a band out can hide a difference, but it never makes one up.
   claim if result {

@@ -1,6 +1,6 @@
 // A puzzle is a word and some lids to say it with. Only a fair one can exist.
 import ./bands { Band, Utterance, band_count }
-import ./hearing { can_tell_apart }
+import ./hearing { can_tell_apart, differ_by_12_db }
 import ./lids { Lid, losses_through }
 import ./vowels { Vowel, Word, pronounce }
 
@@ -61,7 +61,7 @@ pub fn Puzzle.nearest_answer(self, setting: Setting) -> Setting {
 }
 
 // What fairness comes to for a player, in the notches' own numbers: a setting that's wrong anywhere
-// has a blurp whose balance is off by three steps.
+// has a blurp whose balance is off by three steps, and by 12 dB in the sound that's played.
 pub proof fn no_wrong_setting_is_close(puzzle: Puzzle, setting: Setting, blurp: Int, band: Band) {
   require setting.size == puzzle.lids.size and 0 <= blurp < puzzle.word.size
   require every place in setting {
@@ -69,12 +69,13 @@ pub proof fn no_wrong_setting_is_close(puzzle: Puzzle, setting: Setting, blurp: 
   }
 
   require excess(puzzle, setting, blurp, band) != 0
-  claim any heard in 0..puzzle.word.size {
-    any high in 0..band_count {
-      any low in 0..band_count {
-        excess(puzzle, setting, heard, high) - excess(puzzle, setting, heard, low) >= 3
+  claim any heard, vowel in puzzle.word {
+    differ_by_12_db(total_bites(puzzle.lids, setting, heard), vowel.losses)
+      and any high in 0..band_count {
+        any low in 0..band_count {
+          excess(puzzle, setting, heard, high) - excess(puzzle, setting, heard, low) >= 3
+        }
       }
-    }
   }
 
   spec stack = stack_for(puzzle.lids, setting)
@@ -136,6 +137,12 @@ pub spec fn total_bite(lids: [Lid], setting: Setting, blurp: Int, band: Band) ->
   require setting.size == lids.size
 
   range_list(0, lids.size).sum(id => bite(lids[id], setting[id], blurp, band))
+}
+
+spec fn total_bites(lids: [Lid], setting: Setting, blurp: Int) -> [Int] {
+  require setting.size == lids.size
+
+  range_list(0, band_count).map(band => total_bite(lids, setting, blurp, band))
 }
 
 // The lids that a setting puts on the pot, each turned as it says.
