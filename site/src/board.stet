@@ -1,9 +1,10 @@
 // A puzzle in play: which lids are on the pot, in what order, and how each is turned.
 import ./bands { Band, Utterance, band_count }
 import ./hearing
-import ./lids { Lid }
+import ./lids { Lid, losses_through }
 import ./puzzle {
-  Puzzle, Setting, bite, is_answer, is_setting, lids_between, says, stack_for, total_bite, utter,
+  Puzzle, Setting, bite, is_answer, is_plainly_wrong, is_setting, lids_between, says, stack_for,
+  total_bite, utter,
 }
 import ./vowels
 
@@ -112,6 +113,10 @@ pub fn Board.is_solved(self) -> Bool {
   // Nobody is told that they're wrong unless there's a blurp in which they could hear why.
   claim result
     or any blurp, vowel in @puzzle.word { hearing.can_tell_apart(@attempt()[blurp], vowel.losses) }
+
+  // The puzzle is fair, so a setting that doesn't say the word is plainly wrong.
+  prove says(@stack(), @puzzle.word) or is_plainly_wrong(@stack(), @puzzle.word)
+  prove every blurp in 0..@puzzle.word.size { @attempt()[blurp] == losses_through(@stack(), blurp) }
 
   says(@stack(), @puzzle.word)
 }

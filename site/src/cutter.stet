@@ -5,9 +5,9 @@ import ./lids { Lid, Sector, deepest_notch }
 import ./puzzle { Puzzle }
 import ./vowels { Word }
 
-// The hardest words, such as "oo oh" with six lids, get a fair set in about one try in a hundred.
-// The odds against this many failures in a row are over 10^30 to one.
-pub const most_tries = 10_000
+// The hardest words, such as "oo oh" with six lids, get a fair set in about one try in 280.
+// The odds against this many failures in a row are over 10^45 to one.
+pub const most_tries = 30_000
 const widest_bite = 3
 
 pub const most_needed = 4

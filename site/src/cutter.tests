@@ -122,12 +122,12 @@ test "nor do the hardest longer words" {
 }
 
 test "the seeds that ran out of tries, when there were a thousand, find their puzzles" {
-  expect tries_for([:oo, :oh], 17_792) == 1014
-  expect tries_for([:oh, :oo], 15_541) == 1110
+  expect tries_for([:oo, :oh], 17_792) == 1576
+  expect tries_for([:oh, :oo], 15_541) == 1180
 }
 
 test "a long word that takes hundreds of tries finds its puzzle" {
-  expect tries_for([:oo, :oo, :oo, :oo, :oh], 1852) == 660
+  expect tries_for([:oo, :oo, :oo, :oo, :oh], 1852) == 738
 }
 
 test "no lid is left without a notch, though this seed's first fair set had one" {

@@ -2,12 +2,19 @@
 import ./bands { Band, Losses, band_count }
 import ./vowels { Vowel }
 
-// A band that's more than this many steps below the loudest is drowned out, so cutting it further
-// doesn't count as a change.
-const audible_depth = 4
+// The ear is tried on two scales: the lids' steps, and the tenths of a decibel that are really
+// lost. A band that's more than `audible_depth` below the loudest is drowned out, so cutting it
+// further doesn't count as a change. The balance between two bands has to shift by `clear_shift`.
+table Scale | audible_depth: Int | clear_shift: Int {
+  steps     | 4                  | 3
+  tenths    | 240                | 120
+}
 
-// The balance between two bands has to shift by this many steps, which is 18 dB, to count.
-const clear_shift = 3
+const tenths_per_step = 60
+
+// How many tenths of a decibel the bare pot loses in each band. synth.tests measures these in the
+// synthesizer's samples.
+pub const bare_losses: Losses = [0, 11, 28, 50, 67, 86, 107, 132]
 
 // What a listener would write down for one blurp.
 pub type Heard = exactly(Vowel) | nearly(Vowel) | mud
@@ -19,16 +26,19 @@ fn least_loss(losses: Losses) -> Int {
   losses.min() else panic("a blurp has bands")
 }
 
-// How far a band seems to be below the blurp's loudest.
-fn depth(losses: Losses, band: Band) -> Int {
-  min(losses[band] - least_loss(losses), audible_depth)
-}
-
 // How many steps one band seems to be below another. This and the claims that use it have their own
 // numbers, so that a slip in the constants above can't change them too.
 spec fn balance(losses: Losses, band: Band, other: Band) -> Int {
   drowned = (losses.min() else 0) + 4
   min(losses[band], drowned) - min(losses[other], drowned)
+}
+
+spec fn differ_by_3_steps(first: Losses, second: Losses) -> Bool {
+  any band in 0..band_count {
+    any other in 0..band_count {
+      balance(first, band, other) - balance(second, band, other) >= 3
+    }
+  }
 }
 
 // What a band really loses, in tenths of a decibel: 6 dB for each step, plus the bare pot's own.
@@ -67,12 +77,7 @@ pub spec fn differ_by_12_db(first: [Int], second: [Int]) -> Bool {
 }
 
 pub fn can_tell_apart(first: Losses, second: Losses) -> Bool {
-  claim result
-    == (differ_by_12_db(first, second) and any band in 0..band_count {
-      any other in 0..band_count {
-        balance(first, band, other) - balance(second, band, other) >= 3
-      }
-    })
+  claim result == (differ_by_3_steps(first, second) and differ_by_12_db(first, second))
 
   // Drowning a band out can hide a difference, but it never makes one up.
   claim if result {
@@ -83,8 +88,40 @@ pub fn can_tell_apart(first: Losses, second: Losses) -> Bool {
     }
   }
 
-  shifts = List.filled_by(band_count, band => depth(first, band) - depth(second, band))
-  shifts.any(high => shifts.any(low => high - low >= clear_shift))
+  differ_in_steps(first, second) and differ_in_sound(first, second)
+}
+
+fn differ_in_steps(first: Losses, second: Losses) -> Bool {
+  claim result == differ_by_3_steps(first, second)
+
+  has_clear_shift(first, second, :steps)
+}
+
+fn differ_in_sound(first: Losses, second: Losses) -> Bool {
+  claim result == differ_by_12_db(first, second)
+
+  has_clear_shift(real_losses(first), real_losses(second), :tenths)
+}
+
+// The losses in tenths of a decibel, with the bare pot's own.
+fn real_losses(losses: Losses) -> Losses {
+  claim every band in 0..band_count { result[band] == real_loss(losses, band) }
+  claim least_loss(result) == least_real_loss(losses, band_count - 1)
+
+  var real = bare_losses
+  for band in 0..band_count { real[band] += tenths_per_step * losses[band] }
+  real
+}
+
+fn has_clear_shift(first: Losses, second: Losses, scale: Scale) -> Bool {
+  first_drowned = least_loss(first) + scale.audible_depth
+  second_drowned = least_loss(second) + scale.audible_depth
+  shifts = List.filled_by(
+    band_count,
+    band => min(first[band], first_drowned) - min(second[band], second_drowned),
+  )
+
+  shifts.any(high => shifts.any(low => high - low >= scale.clear_shift))
 }
 
 pub proof fn loudness_alone_is_not_enough(first: Losses, second: Losses, steps: Int) {

@@ -77,4 +77,12 @@ test "the lessons keep their lids, notch for notch" {
     "00000101 00024050 00002002 00002000 00003000",
     "32000000 00004000 00000004 00000220 30300101",
   ]
+  expect notches_cut(Lesson.i_owe_you.recipe()) == [
+    "00014000 00106600 00000101 00000360 02000000",
+    "00150410 00000052 02000010 00003304 00000112",
+    "00036000 00003530 34600101 20100000 00200001",
+    "03230002 00000422 04300001 00030000 00666300",
+    "03000201 00002223 32000000 30020100 20000233",
+    "20000004 02000000 00023000 30003000 00202000",
+  ]
 }

@@ -155,6 +155,17 @@ test "a solved lesson stays open, and the next visit starts at the one after" {
   expect tab.texts(css(".lessons .result")) == ["★☆☆ Why?"]
 }
 
+test "stars that were saved for a lesson are kept, whatever its lids are now" {
+  tab = open_blank_tab()
+  tab.store(:local, "progress", `{"medals":{"i_owe_you":"by_ear"}}`)
+  tab.visit("/?puzzle=12")
+  expect tab.texts(css(".kicker"))[0].lower_ascii() == "lesson 12 of 12 · use 4 of the 6 lids"
+  for _ in 0..4 { tab.click("Hint") }
+  expect award_shown(tab) == ["★☆☆ Solved with a hint"]
+  tab.click("Lessons")
+  expect tab.texts(css(".lessons .result")) == ["★★★ I owe you"]
+}
+
 test "progress that can't be read starts the course again" {
   tab = open_blank_tab()
   tab.store(:local, "progress", "mud")

@@ -85,6 +85,10 @@ pub proof fn no_wrong_setting_is_close(puzzle: Puzzle, setting: Setting, blurp: 
       losses_through(stack, heard)[b] - vowel.losses[b] == excess(puzzle, setting, heard, b)
     }
   }
+
+  prove every heard in 0..puzzle.word.size {
+    total_bites(puzzle.lids, setting, heard) == losses_through(stack, heard)[..]
+  }
 }
 
 pub proof fn the_solution_is_exact(puzzle: Puzzle, blurp: Int, band: Band) {
