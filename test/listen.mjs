@@ -8,6 +8,7 @@ import { withTab } from "./support/chromium.mjs";
 // These are written out here, so that the page isn't measured against itself.
 const beatSeconds = 0.62;
 const bandHertz = [290, 480, 740, 1080, 1400, 1800, 2350, 3050];
+const bareDecibels = [0, 1.1, 2.8, 5.0, 6.7, 8.6, 10.7, 13.2];
 const ooAhEe = [
   [0, 3, 2, 5, 6, 6, 6, 6],
   [3, 2, 0, 0, 3, 5, 3, 4],
@@ -30,6 +31,13 @@ function pitch(blurp, rate) {
     middle.reduce((total, sample, at) => total + sample * (middle[at + lag] ?? 0), 0);
   const lags = Array.from({ length: rate / 50 }, (_, i) => Math.round(rate / 400) + i);
   return rate / lags.reduce((best, lag) => (likeness(lag) > likeness(best) ? lag : best));
+}
+
+// One click from the middle of a blurp, which rings out before the next.
+function oneClick(blurp, rate) {
+  const middle = blurp.slice(0.2 * rate, 0.225 * rate);
+  const at = 0.2 * rate + middle.indexOf(Math.max(...middle));
+  return blurp.slice(at - 0.001 * rate, at + 0.006 * rate);
 }
 
 const support = (name) => new URL(`support/${name}`, import.meta.url);
@@ -65,6 +73,14 @@ await withTab({ script, extraFiles: { "/recorder.js": support("recorder.js") } }
 
   const hertz = pitch(bare[0], rate);
   assert.ok(100 < hertz && hertz < 118, `the mud buzzes at ${hertz} Hz, and not at about 109`);
+
+  // Chromium's resampler takes up to half a decibel more from the highest bands.
+  const click = oneClick(bare[0], rate);
+  for (const [band, center] of bandHertz.entries()) {
+    const lost = level(click, bandHertz[0], rate) - level(click, center, rate);
+    const extra = lost - bareDecibels[band];
+    assert.ok(-0.1 < extra && extra < 0.6, `the bare pot loses ${lost} dB at ${center} Hz`);
+  }
 
   for (const [i, losses] of ooAhEe.entries()) {
     for (const [band, center] of bandHertz.entries()) {

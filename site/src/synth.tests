@@ -1,5 +1,6 @@
 import ./bands { band_centers }
 import ./cutter { cut_puzzle }
+import ./hearing { bare_losses }
 import ./lessons { Lesson }
 import ./lids { Sector }
 import ./puzzle { stack_for, utter }
@@ -43,11 +44,31 @@ test "the sound loses 6 dB for each step, in every band" (notches: Sector) {
   }
 }
 
-// How many decibels each band of a blurp is below its loudest, once the pot's own slope is allowed
-// for. Anything below 24 dB is drowned out.
-fn measured_depths(losses: Losses) -> List<F64> {
+// How many decibels each band of the bare pot is below its lowest. The buzz has energy only at its
+// harmonics, so this measures one click of it, which rings out before the next.
+fn measured_slope(sound: [F32]) -> List<F64> {
+  middle = sound[4800..5400]
+  click = 4800 + (middle.find_max_by(sample => F64(sample)) else panic("the blurp has a middle"))
+  ring = sound[click - 20..click + 150]
+  band_centers.map(hertz => level(ring, band_centers[0]) - level(ring, hertz))
+}
+
+test "the ear's numbers for the bare pot are what's played, to the nearest tenth of a decibel" {
+  for band, decibels in measured_slope(each(speak([bare]), slur([bare, bare]))) {
+    expect (10.0 * decibels).round() == F64(bare_losses[band])
+  }
+}
+
+const no_slope = List.filled(8, 0.0)
+
+// How many decibels each band of a blurp is below its loudest, counting what the lids take from a
+// pot that has this slope. Anything below 24 dB is drowned out.
+fn measured_depths(losses: Losses, slope: [F64]) -> List<F64> {
   (open, covered) = (speak([bare]), speak([losses]))
-  lost = band_centers.map(hertz => level(open, hertz) - level(covered, hertz))
+  lost = List.filled_by(8, band => {
+    slope[band] + level(open, band_centers[band]) - level(covered, band_centers[band])
+  })
+
   least = lost.min() else 0.0
   lost.map(decibels => min(decibels - least, 24.08))
 }
@@ -56,19 +77,19 @@ test "deep notches don't spill into the bands that can be heard" (first: Sector,
   var losses = bare
   for band in 0..8 { losses[band] = first[band] + second[band] }
   least = losses.min() else 0
-  for band, depth in measured_depths(losses) {
+  for band, depth in measured_depths(losses, no_slope) {
     expect (depth - 6.02 * F64(min(losses[band] - least, 4))).abs() < 1.0
   }
 }
 
-fn measured_shift(first: Losses, second: Losses) -> F64 {
-  (ones, others) = (measured_depths(first), measured_depths(second))
+fn measured_shift(first: Losses, second: Losses, slope: [F64]) -> F64 {
+  (ones, others) = (measured_depths(first, slope), measured_depths(second, slope))
   shifts = List.filled_by(8, band => ones[band] - others[band])
   (shifts.max() else 0.0) - (shifts.min() else 0.0)
 }
 
-// The fairness proof is about steps, and this is about the samples.
-test "in every lesson, one lid out of place shifts some blurp's balance by nearly 18 dB or more" {
+// The fairness proof is about the ear's numbers, and this is about the samples.
+test "in every lesson, one lid out of place shifts a blurp by nearly 18 dB, and 12 with the slope" {
   set_time_limit(120s)
   cut = cut_puzzle(Lesson.all[each(0..12)].recipe()) else panic("the lesson has no puzzle")
   target = pronounce(cut.word)
@@ -83,8 +104,10 @@ test "in every lesson, one lid out of place shifts some blurp's balance by nearl
 }
 
 fn any_blurp_differs(said: [Losses], target: [Losses]) -> Bool {
+  slope = measured_slope(speak([bare]))
   for blurp, losses in said {
-    if measured_shift(losses, target[blurp]) > 17.0 { return true }
+    if measured_shift(losses, target[blurp], no_slope) <= 17.0 { continue }
+    if measured_shift(losses, target[blurp], slope) > 11.5 { return true }
   }
 
   false
