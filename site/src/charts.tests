@@ -27,3 +27,14 @@ test "a blurp is captioned as like a vowel if the pot's own slope hides the diff
 
   expect tab.texts(css(".verdict q")) == ["ah-ish", "blurp", "er-ish"]
 }
+
+// The first blurp loses 03864633. That's fewer steps from "ee" than from "oo", but it's three
+// steps and only 9.2 dB from "oo" by ear.
+test "a blurp is captioned as the vowel that it sounds like, though another is fewer steps away" {
+  tab = open_tab("/?puzzle=2")
+  for label in ["Turn Copper right", "Turn Cobalt right", "Stack Copper", "Stack Cobalt"] {
+    tab.click(label)
+  }
+
+  expect tab.texts(css(".verdict q"))[0] == "oo-ish"
+}
