@@ -135,6 +135,13 @@ pub proof fn single_steps_are_not_enough(first: Losses, second: Losses) {
 }
 
 pub fn hear(losses: Losses) -> Heard {
+  claim match result {
+    :exactly(vowel) => losses == vowel.losses
+    :nearly(vowel) => not can_tell_apart(losses, vowel.losses)
+      and every other: Vowel { losses != other.losses }
+    :mud => every vowel: Vowel { can_tell_apart(losses, vowel.losses) }
+  }
+
   nearest = Vowel.all.min_by(vowel => steps_between(losses, vowel.losses)) else return :mud
   if losses == nearest.losses { return :exactly(nearest) }
   if can_tell_apart(losses, nearest.losses) { :mud } else { :nearly(nearest) }
