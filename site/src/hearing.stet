@@ -142,9 +142,15 @@ pub fn hear(losses: Losses) -> Heard {
     :mud => every vowel: Vowel { can_tell_apart(losses, vowel.losses) }
   }
 
-  nearest = Vowel.all.min_by(vowel => steps_between(losses, vowel.losses)) else return :mud
-  if losses == nearest.losses { return :exactly(nearest) }
-  if can_tell_apart(losses, nearest.losses) { :mud } else { :nearly(nearest) }
+  alike = Vowel.all.filter(vowel => not can_tell_apart(losses, vowel.losses))
+  nearest = alike.min_by(vowel => steps_between(losses, vowel.losses)) else return :mud
+
+  // A vowel can't be told from itself, so an exact one is among those that are alike.
+  prove every vowel: Vowel {
+    if losses == vowel.losses { alike.has(vowel) }
+  }
+
+  if losses == nearest.losses { :exactly(nearest) } else { :nearly(nearest) }
 }
 
 pub fn Heard.caption(self) -> Text {
@@ -158,7 +164,7 @@ pub fn Heard.caption(self) -> Text {
 // How many steps would have to be added or taken away, over all the bands, to make two blurps
 // equal.
 pub fn steps_between(first: Losses, second: Losses) -> Int {
-  claim (result == 0) == (first == second)
+  claim result >= 0 and (result == 0) == (first == second)
 
   List.filled_by(band_count, band => (first[band] - second[band]).abs()).sum()
 }

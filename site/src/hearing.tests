@@ -33,6 +33,12 @@ test "a blurp is captioned as a vowel, as something like one, or as mud" {
   expect hear([0; 8]).caption() == "blurp"
 }
 
+test "a blurp that's like two vowels is captioned as the one that's fewer steps away" {
+  between: List<Losses> = [[0, 3, 2, 5, 6, 4, 1, 1], [0, 3, 3, 5, 6, 4, 2, 4]]
+  expect not can_tell_apart(between[each(0, 1)], each(Vowel.oo, Vowel.ee).losses)
+  expect between.map(losses => hear(losses).caption()) == ["ee-ish", "oo-ish"]
+}
+
 test "steps too many and steps too few don't cancel" {
   expect steps_between([2, 0, 0, 0, 0, 0, 0, 1], [0, 3, 0, 0, 0, 0, 0, 1]) == 5
 }
