@@ -1,3 +1,4 @@
+import sim
 import ./lessons
 import ./reading { notches_cut }
 
@@ -128,6 +129,21 @@ test "the seeds that ran out of tries, when there were a thousand, find their pu
 
 test "a long word that takes hundreds of tries finds its puzzle" {
   expect tries_for([:oo, :oo, :oo, :oo, :oh], 1852) == 738
+}
+
+// Each setting that's tried allocates its stack, so the bytes count the work on any machine.
+test "a hard link's unfair sets are dropped early, so it costs under 30 searches of every setting" {
+  set_time_limit(120s)
+  recipe = each(
+    Recipe { word: [:oo, :oo, :oo, :oo, :oh], needed: 4, spares: 2, seed: 1852 },
+    Recipe { word: [:oo, :oo, :oo, :oh, :oo], needed: 4, spares: 2, seed: 265 },
+  )
+
+  var found: Puzzle? = none
+  all_tries = sim.bytes_allocated(() => { found = cut_puzzle(recipe) })
+  cut = found else panic("no fair puzzle was found")
+  one_search = sim.bytes_allocated(() => { _ = Puzzle.checked(cut.word, cut.lids, cut.solution) })
+  expect 0 < all_tries < 30 * one_search
 }
 
 test "no lid is left without a notch, though this seed's first fair set had one" {

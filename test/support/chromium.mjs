@@ -8,7 +8,7 @@ import { join } from "node:path";
 
 // Runs `work` with a tab, in which `script` runs ahead of the page's own code. `extraFiles` maps
 // addresses to files that are served beside the site.
-export async function withTab({ script, extraFiles }, work) {
+export async function withTab({ script = "", extraFiles = {} }, work) {
   const server = await serve(process.env.SITE, extraFiles);
   const profile = await mkdtemp(join(tmpdir(), "mud-"));
   const browser = launch(profile);
