@@ -28,6 +28,14 @@ test "solving by ear earns three stars, which looking afterward doesn't take awa
   expect award_shown(tab) == ["★★★ Solved with no hints or curves"]
 }
 
+test "the Sound switch costs no star, from this tab or another" {
+  (tab, other) = (open_tab("/"), open_tab("/"))
+  for label in ["Curves", "Sound", "Stack Copper", "Sound"] { tab.click(label) }
+  other.click("Sound")
+  tab.click("Turn Copper right")
+  expect award_shown(tab) == ["★★★ Solved with no hints or curves"]
+}
+
 test "a peek at the curves between two moves counts" {
   tab = open_puzzle()
   for label in ["Curves", "Stack Cobalt", "Curves", "Curves", "Lift Cobalt"] { tab.click(label) }

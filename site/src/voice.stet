@@ -1,4 +1,5 @@
 // Plays the synthesizer's sounds, and keeps track of which blurp is being heard.
+import storage
 import ./bands { Losses, Utterance }
 import ./parts { Part, sound_of }
 import ./speaker { Speaker }
@@ -14,7 +15,10 @@ pub var sounding: Sounding? = none
 // The stack goes once round for each utterance, and this counts them.
 pub var laps = 0
 
-pub var is_muted = false
+// The switch is shared by every tab, and cuts this one's sound short from any of them.
+live saved_sound = storage.slot("sound", true, on.outside_change: Speaker.hush())
+pub live is_muted = not @saved_sound.value
+
 pub var has_no_audio = false
 
 // What the mud itself is saying, as opposed to the frog, who says the target.
@@ -54,7 +58,7 @@ pub fn stop() {
 }
 
 pub fn toggle_mute() {
-  @is_muted = not @is_muted
+  @saved_sound.set(@is_muted)
   Speaker.hush()
 }
 

@@ -107,6 +107,45 @@ test "turning the sound off cuts it short, and the blurps still show"
   expect played().size == 1 and tab.texts(css(".sounding b")) == ["oo"]
 }
 
+test "the sound starts on, and a reload or a second tab finds the switch as it was left"
+    with test_tabs, Speaker = FakeSpeaker {} {
+  tab = open_puzzle()
+  expect tab.is_checked("Sound")
+  tab.click("Sound")
+  tab.reload()
+  tab.click("Stack Copper")
+  wait(5s)
+  expect not tab.is_checked("Sound") and played().is_empty()
+  expect not open_puzzle().is_checked("Sound")
+
+  tab.click("Sound")
+  tab.reload()
+  tab.click("Hear the target")
+  expect played() == [synth.speak(vowels.pronounce([:oo, :ah, :ee]))]
+}
+
+test "another tab's switch cuts this one's sound short, and keeps the rest from being played"
+    with test_tabs, Speaker = FakeSpeaker {} {
+  (tab, other) = (open_tab("/"), open_tab("/"))
+  tab.click("Hint")
+  wait(1s)
+  hushes = Speaker.hush.calls.size
+  other.click("Sound")
+  wait(5s)
+
+  // Each tab hushes its own loudspeaker, and the word doesn't follow the attempt.
+  expect Speaker.hush.calls.size == hushes + 2 and played().size == 1
+  expect not tab.is_checked("Sound")
+}
+
+test "the sound can be switched off when nothing can be saved"
+    with test_tabs, Speaker = FakeSpeaker {} {
+  tab = open_puzzle()
+  tab.set_storage_full(true)
+  for label in ["Sound", "Hear the target"] { tab.click(label) }
+  expect not tab.is_checked("Sound") and played().is_empty()
+}
+
 test "leaving a puzzle cuts its sound short, and nothing more of it is played"
     with test_tabs, Speaker = FakeSpeaker {} {
   tab = open_tab("/")
