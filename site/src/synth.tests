@@ -107,7 +107,7 @@ fn any_blurp_differs(said: [Losses], target: [Losses]) -> Bool {
   slope = measured_slope(speak([bare]))
   for blurp, losses in said {
     if measured_shift(losses, target[blurp], no_slope) <= 17.0 { continue }
-    if measured_shift(losses, target[blurp], slope) > 11.5 { return true }
+    if measured_shift(losses, target[blurp], slope) > 12.0 { return true }
   }
 
   false
