@@ -47,6 +47,14 @@ pub fn Puzzle.checked(word: Word, lids: List<Lid>, solution: Setting) -> Puzzle?
   Puzzle { word, lids, solution, answers }
 }
 
+pub fn Puzzle.has_one_answer(self) -> Bool {
+  claim result == every setting: Setting {
+    is_answer(@lids, setting, @word) == (setting == @solution)
+  }
+
+  @answers.all(answer => answer == @solution)
+}
+
 // The right answer that has the most lids as they are in this setting.
 pub fn Puzzle.nearest_answer(self, setting: Setting) -> Setting {
   require setting.size == @lids.size
