@@ -8,7 +8,7 @@ import /site/src/vowels { Vowel, Word, longest_word, spell }
 const suspect_count = 60
 const seed_count = 200
 
-fn words_of(size: Int) -> List<Word> {
+pub fn words_of(size: Int) -> List<Word> {
   count = Vowel.all.size
   List.filled_by(
     count.pow(size),

@@ -15,6 +15,11 @@ pub view Bench() {
         "That link isn't one of the mud's puzzles, so here's a lesson."
       </p>
     }
+    if play.has_no_tangle {
+      <p class="alert warning" role="alert">
+        "No tangle was found for that link's vowels, so here's a lesson. To find one, try other vowels in “Your own word”."
+      </p>
+    }
     <Heading/>
     <Toolbar/>
     if voice.has_no_audio {

@@ -1,8 +1,10 @@
-// Cuts lids for a word. This only proposes them, and `Puzzle.checked` decides whether they're fair.
+// Cuts lids for a word. This only proposes them. `Puzzle.checked` decides whether they're fair, and
+// `checked_tangle` whether they're a tangle too.
 import random { Rng }
 import ./bands { Losses, band_count }
 import ./lids { Lid, Sector, deepest_notch }
 import ./puzzle { Puzzle }
+import ./tangles { checked_tangle, fewest_tangled, is_tangle }
 import ./vowels { Word }
 
 // The hardest words, such as "oo oh" with six lids, get a fair set in about one try in 280.
@@ -17,7 +19,16 @@ pub type NeededCount = Int where 1 <= it <= most_needed
 pub type SpareCount = Int where 0 <= it <= most_spares
 
 // A recipe always gives the same puzzle. Its spare lids are no part of the solution.
-pub data Recipe { word: Word, needed: NeededCount, spares: SpareCount, seed: Int }
+pub data Recipe {
+  word: Word,
+  needed: NeededCount,
+  spares: SpareCount,
+  seed: Int,
+  is_tangle: Bool = false,
+} where not is_tangle or (needed >= fewest_tangled and spares == 0)
+
+// For each lid of a tangle, how many clicks past its place in the answer it fits again.
+type Decoys = List<Int>
 
 // A lid, and where it goes in the solution.
 data Piece { lid: Lid, place: Int? }
@@ -25,29 +36,44 @@ data Piece { lid: Lid, place: Int? }
 // A fair puzzle, and how many sets of lids were cut to find it.
 pub data Found { puzzle: Puzzle, tries: Int }
 
+// Every word has an ordinary puzzle, but many have no tangle.
 pub fn cut_puzzle(recipe: Recipe) -> Puzzle? {
   claim if result is some(puzzle) { puzzle.word == recipe.word }
+  claim if recipe.is_tangle and result is some(puzzle) {
+    is_tangle(puzzle.word, puzzle.lids, puzzle.solution)
+  }
 
   search(recipe).map(found => found.puzzle)
 }
 
 pub fn search(recipe: Recipe) -> Found? {
+  plans = if recipe.is_tangle { possible_decoys(recipe.word, recipe.needed) } else { [] }
   var rng = random.new(recipe.seed)
   for tries in 1..=most_tries {
-    pieces = cut_pieces(recipe, edit rng)
+    needed = if recipe.is_tangle {
+      cut_tangled_set(recipe.word, try rng.choice(plans), edit rng)
+    } else {
+      cut_set(recipe.word, recipe.needed, edit rng)
+    }
+
+    pieces = cut_pieces(recipe, needed, edit rng)
     lids = pieces.map(piece => piece.lid)
     solution = pieces.map(piece => piece.place)
-    if Puzzle.checked(recipe.word, lids, solution) is some(puzzle) {
-      return Found { puzzle, tries }
+    checked = if recipe.is_tangle {
+      checked_tangle(recipe.word, lids, solution)
+    } else {
+      Puzzle.checked(recipe.word, lids, solution)
     }
+
+    if checked is some(puzzle) { return Found { puzzle, tries } }
   }
 
   none
 }
 
-fn cut_pieces(recipe: Recipe, edit rng: Rng) -> List<Piece> {
+fn cut_pieces(recipe: Recipe, needed: [Lid], edit rng: Rng) -> List<Piece> {
   var pieces = List<Piece>()
-  for lid in cut_set(recipe.word, recipe.needed, edit rng) {
+  for lid in needed {
     // The first lid starts out turned away, so that stacking alone seldom solves the puzzle. It
     // still can if there's another right answer, as there is when the word repeats one vowel.
     turn = rng.between(if pieces.is_empty() { 1 } else { 0 }, recipe.word.size - 1)
@@ -65,8 +91,53 @@ fn cut_pieces(recipe: Recipe, edit rng: Rng) -> List<Piece> {
 
 // Cuts lids that together say the word, with none of them turned.
 fn cut_set(word: Word, count: NeededCount, edit rng: Rng) -> List<Lid> {
-  shares = word.map(vowel => share_out(vowel.losses, count, edit rng))
+  deepest: Losses = [deepest_notch; band_count]
+  limits = List.filled(count, deepest)
+  shares = word.map(vowel => {
+    var sectors = share_out(vowel.losses, limits, 0, edit rng)
+    rng.shuffle(edit sectors)
+    sectors
+  })
+
   List.filled_by(count, i => Lid { sectors: shares.map(sectors => sectors[i]) })
+}
+
+// The same, but each lid also fits at its decoy. A dead end is left to chance.
+fn cut_tangled_set(word: Word, decoys: Decoys, edit rng: Rng) -> List<Lid> {
+  shares = List.filled_by(word.size, blurp => {
+    limits = decoys.map(decoy => word[(blurp + decoy) % word.size].losses)
+    share_out(word[blurp].losses, limits, rng.below(decoys.size), edit rng)
+  })
+
+  List.filled_by(decoys.size, i => Lid { sectors: shares.map(sectors => sectors[i]) })
+}
+
+// Every way to give this many lids their decoys that leaves room for the word's notches. If there's
+// none, the word has no tangle, and it's refused without a single try.
+fn possible_decoys(word: Word, count: NeededCount) -> List<Decoys> {
+  // If a word repeats itself, an answer's lids can all be turned together to give another.
+  for clicks in 1..word.size {
+    if word[clicks..] + word[..clicks] == word { return [] }
+  }
+
+  choices = word.size - 1
+  List
+    .filled_by(
+      choices.pow(count),
+      n => List.filled_by(count, i => 1 + n / choices.pow(i) % choices),
+    )
+    .filter(decoys => has_room(word, decoys))
+}
+
+// A notch can be no deeper than the vowel that it's under when its lid is at its decoy.
+fn has_room(word: Word, decoys: Decoys) -> Bool {
+  for blurp, vowel in word {
+    for band, loss in vowel.losses {
+      if decoys.sum(decoy => word[(blurp + decoy) % word.size].losses[band]) < loss { return false }
+    }
+  }
+
+  true
 }
 
 // A spare comes from another set for the same word, so that it looks plausible. But it has one more
@@ -81,24 +152,27 @@ fn cut_spare(recipe: Recipe, edit rng: Rng) -> Lid {
 }
 
 // Deals a vowel's losses out to some sectors, in bites of neighboring bands. A few bold notches are
-// easier to see and to hear than many scattered ones.
-fn share_out(losses: Losses, count: NeededCount, edit rng: Rng) -> List<Sector> {
+// easier to see and to hear than many scattered ones. Each sector is cut no deeper than its limit,
+// and the one at `start` gets the first bite.
+fn share_out(losses: Losses, limits: [Losses], start: Int, edit rng: Rng) -> List<Sector> {
+  // Otherwise the dealing would never end.
+  require every band in 0..band_count { limits.sum(limit => limit[band]) >= losses[band] }
+
   blank: Sector = [0; band_count]
-  var sectors = List.filled(count, blank), left = losses, next = 0
+  var sectors = List.filled(limits.size, blank), left = losses, next = start
   while left.any(loss => loss > 0) {
     first = rng.below(band_count)
     if left[first] == 0 { continue }
     depth = rng.between(2, deepest_notch)
     for band in first..min(first + rng.between(1, widest_bite), band_count) {
-      bite = min(depth, left[band])
+      bite = min(min(depth, left[band]), limits[next][band] - sectors[next][band])
       left[band] -= bite
       sectors[next][band] += bite
     }
 
-    next = (next + 1) % count
+    next = (next + 1) % limits.size
   }
 
-  rng.shuffle(edit sectors)
   sectors
 }
 

@@ -63,11 +63,11 @@ fn expect_fair_puzzle(recipe: Recipe) {
   }
 }
 
-test "every recipe gives a puzzle of its size, and no wrong setting of it is close" (
+test "every ordinary recipe gives a puzzle of its size, and no wrong setting of it is close" (
   recipe: Recipe,
 ) {
   set_time_limit(120s)
-  expect_fair_puzzle(recipe)
+  expect_fair_puzzle(Recipe { ..recipe, is_tangle: false })
 }
 
 test "so do the recipes that only the pot's own slope makes harder" {
@@ -150,4 +150,103 @@ test "no lid is left without a notch, though this seed's first fair set had one"
   recipe = Recipe { word: [:ah, :aa], needed: 4, spares: 0, seed: 87 }
   cut = cut_puzzle(recipe) else panic("no fair puzzle was found")
   expect cut.lids.all(lid => lid.sectors.any(sector => sector.any(notch => notch > 0)))
+}
+
+fn tangle_of(word: Word, needed: NeededCount, seed: Int) -> Recipe {
+  Recipe { word, needed, spares: 0, seed, is_tangle: true }
+}
+
+fn plainly_fits(cut: Puzzle, setting: [Int?]) -> Bool {
+  for blurp, vowel in cut.word {
+    for band, loss in plain_losses(cut, setting, blurp) {
+      if loss > vowel.losses[band] { return false }
+    }
+  }
+
+  true
+}
+
+// This goes by the ticket's words, and tries every setting.
+fn expect_tangle(recipe: Recipe) {
+  expect_fair_puzzle(recipe)
+  cut = cut_puzzle(recipe) else panic("no tangle was found")
+  settings = List.filled_by((cut.word.size + 1).pow(cut.lids.size), n => setting_number(cut, n))
+  expect settings.filter(setting => is_exact(cut, setting)) == [cut.solution]
+
+  fitting = settings.filter(setting => plainly_fits(cut, setting))
+  alone = fitting.filter(setting => setting.count(place => place is not none) == 1)
+  for id in 0..cut.lids.size { expect alone.count(setting => setting[id] is not none) >= 2 }
+
+  pairs = fitting.filter(setting => setting.count(place => place is not none) == 2)
+  expect pairs.any(pair => {
+    List.filled_by(pair.size, id => pair[id] is not none and pair[id] != cut.solution[id]).has(true)
+  })
+}
+
+test "a word gets a fair tangle, unless it repeats itself or has no room for one" (
+  word: Word,
+  has_four: Bool,
+  seed: Int,
+) {
+  set_time_limit(120s)
+  recipe = tangle_of(word, if has_four { 4 } else { 3 }, seed)
+  if possible_decoys(word, recipe.needed).is_empty() {
+    expect cut_puzzle(recipe) is none
+  } else {
+    expect_tangle(recipe)
+  }
+}
+
+test "oo ah ee er gets a tangle of four lids from any seed" (seed: Int) {
+  set_time_limit(120s)
+  expect_tangle(tangle_of([:oo, :ah, :ee, :er], 4, seed))
+}
+
+test "these words get no tangle, but each gets an ordinary puzzle" {
+  words: List<Word> = [[:oo, :ee], [:oo, :ah, :ee], [:ee, :oh, :ee, :oh], [:ah, :ah, :ah, :ah, :ah]]
+  recipe = tangle_of(words[each(0..4)], each(3, 4), 1)
+  expect cut_puzzle(recipe) is none
+  expect_fair_puzzle(Recipe { ..recipe, is_tangle: false })
+}
+
+fn five_vowels(number: Int) -> Word {
+  List.filled_by(5, i => vowels.Vowel.all[number / 7.pow(i) % 7])
+}
+
+// slow/survey_tangles.stet cuts them all.
+test "over 60% of five-vowel words have room for four lids, and a sample of those get a tangle" {
+  set_time_limit(120s)
+  roomy = List
+    .filled_by(16_807, n => five_vowels(n))
+    .filter(word => not possible_decoys(word, 4).is_empty())
+  expect roomy.size == 10_745
+  for i in 0..roomy.size by 50 { expect cut_puzzle(tangle_of(roomy[i], 4, i)) is not none }
+}
+
+test "a tangle's link keeps its lids, notch for notch" {
+  expect notches_cut(tangle_of([:oo, :ah, :ee, :er], 4, 7)) == [
+    "10000003 03104000 00000000 00026311",
+    "02000100 00330000 00130144 00000334",
+    "20000030 01202411 20000010 03230011",
+    "00200002 00000010 00003401 00030000",
+  ]
+}
+
+// This is the worst of 5,000 seeds for each of the hardest words. The work is counted as it is
+// above.
+test "the slowest tangle, and a refusal, cost less than the slowest ordinary link" {
+  set_time_limit(120s)
+  slowest = tangle_of([:oo, :oh, :ee, :oh, :oo], 3, 3430)
+  expect search(slowest)?.tries == 3935
+
+  ordinary = Recipe { word: [:oo, :oo, :oo, :oh, :oo], needed: 4, spares: 2, seed: 265 }
+  limit = sim.bytes_allocated(() => { _ = cut_puzzle(ordinary) })
+  for recipe in [
+    slowest,
+    tangle_of(List.filled(5, vowels.Vowel.oo), 4, 1),
+    tangle_of([:oo, :ah, :ee, :ee, :ee], 4, 1),
+  ] {
+    // The panel cuts a tangle once to see that there is one, and again to open it.
+    expect 2 * sim.bytes_allocated(() => { _ = cut_puzzle(recipe) }) < limit
+  }
 }

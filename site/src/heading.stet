@@ -77,8 +77,10 @@ view Task() {
     "{@recipe.needed} of the {@recipe.needed + @recipe.spares} lids"
   }
 
+  live kind = if @recipe.is_tangle { " · a tangle" } else { "" }
+
   <div>
-    <p class="kicker">"{@name} · use {@lids}"</p>
+    <p class="kicker">"{@name}{@kind} · use {@lids}"</p>
     <h2>"Make it say " <em>{spell(play.word, ", ")}</em></h2>
   </div>
 }

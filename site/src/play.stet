@@ -20,11 +20,23 @@ var home = @progress.first_unsolved() else Lesson.why
 
 live code = router.query("puzzle")
 live linked = read_code(@code else "")
-live wanted: Challenge = @linked else :lesson(@home)
 pub live has_bad_link = @code is not none and @linked is none
 
+// Only cutting a link's tangle shows whether there is one.
+live asks_for_tangle = @linked?.recipe().is_tangle == true
+
+live linked_tangle = if @asks_for_tangle and @linked is some(linked) {
+  cut_puzzle(linked.recipe())
+} else {
+  none
+}
+
+pub live has_no_tangle = @asks_for_tangle and @linked_tangle is none
+
+live wanted: Challenge = if @has_no_tangle { :lesson(@home) } else { @linked else :lesson(@home) }
+
 pub var challenge = @wanted
-pub var game = deal(@challenge)
+pub var game = deal()
 var help = Help(@saved_curves.value)
 pub live shows_curves = @help.shows_curves
 
@@ -45,7 +57,7 @@ task follow_address {
   voice.stop()
   spinning.let_all_go()
   @challenge = @wanted
-  @game = deal(@wanted)
+  @game = deal()
   @help = Help(@saved_curves.value)
   @earned = none
   @hinted_lid = none
@@ -59,8 +71,8 @@ task follow_curves {
   @help.note(:switch_curves(@saved_curves.value))
 }
 
-fn deal(chosen: Challenge) -> Board {
-  Board(cut_puzzle(chosen.recipe()) else panic("no fair puzzle was found"))
+fn deal() -> Board {
+  Board(@linked_tangle else cut_puzzle(@wanted.recipe()) else panic("no fair puzzle was found"))
 }
 
 pub fn turn(id: Int, clicks: Int) {

@@ -1,5 +1,5 @@
 import test_tabs { css, open_tab, role, wait }
-import ./reading { on_pot, on_shelf, open_puzzle, solve }
+import ./reading { notches, on_pot, on_shelf, open_puzzle, solve }
 
 with test_tabs
 
@@ -73,4 +73,35 @@ test "the last lesson can be said again, and leads to a made-up word" {
   tab.click("Say it again")
   expect tab.texts(css(".from-mud")) == ["I owe you"]
   expect tab.is_visible("Another word") and not tab.is_visible("Next lesson")
+}
+
+test "a tangle's link opens its lids, says what it is, and can be solved" {
+  tab = open_tab("/?puzzle=oo-ah-ee-er.4.t.7")
+  expect tab.texts(css(".kicker"))[0].lower_ascii() == "a made-up word · a tangle · use 4 lids"
+  expect notches(tab, "copper") == ["10000003", "03104000", "00000000", "00026311"]
+  expect tab.count(role(:alert)) == 0
+  for _ in 0..4 { tab.click("Hint") }
+  expect tab.texts(css(".victory q")) == ["oo-ah-ee-er"] and on_shelf(tab) == []
+}
+
+test "a link with no tangle says so, and opens the lesson that a bad link would" {
+  tab = open_tab("/?puzzle=oo-ee.4.t.1")
+  [alert] = tab.texts(role(:alert)) else panic("there should be one alert")
+  expect alert.starts_with("No tangle was found for that link's vowels, so here's a lesson.")
+  expect tab.texts(css("header em")) == ["oo, ah, ee"] and on_shelf(tab) == ["Copper"]
+
+  tab.click("Hint")
+  tab.reload()
+  expect tab.texts(css(".kicker"))[0].lower_ascii().starts_with("lesson 2 ")
+  tab.click("Lessons")
+  tab.click(css(".lessons a", showing: "Lesson 4 · 3 lids"))
+  expect tab.count(role(:alert)) == 0
+  tab.back()
+  expect tab.count(role(:alert)) == 1 and tab.texts(css("header em")) == ["oo, ee"]
+}
+
+test "a link to a tangle of two lids is a bad link" {
+  tab = open_tab("/?puzzle=oo-ah-ee-er.2.t.7")
+  expect tab.texts(role(:alert))
+    == ["That link isn't one of the mud's puzzles, so here's a lesson."]
 }

@@ -48,9 +48,8 @@ pub fn Puzzle.checked(word: Word, lids: List<Lid>, solution: Setting) -> Puzzle?
 }
 
 pub fn Puzzle.has_one_answer(self) -> Bool {
-  claim result == every setting: Setting {
-    is_answer(@lids, setting, @word) == (setting == @solution)
-  }
+  claim result
+    == every setting: Setting { is_answer(@lids, setting, @word) == (setting == @solution) }
 
   @answers.all(answer => answer == @solution)
 }

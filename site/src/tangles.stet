@@ -1,22 +1,21 @@
 // A tangle is a puzzle whose lids can't be placed one at a time, since each fits in several ways.
 import ./bands { Band, band_count }
 import ./lids { Lid }
-import ./puzzle { Puzzle, Setting, bite, is_answer }
-import ./vowels { Vowel }
+import ./puzzle { Puzzle, Setting, bite, is_answer, is_fair }
+import ./vowels { Vowel, Word }
 
 pub const fewest_tangled = 3
 pub const most_tangled = 4
 
 // This is read straight off the notches, with none of the code that it judges.
-pub spec fn is_tangle(puzzle: Puzzle) -> Bool {
-  3 <= puzzle.lids.size <= 4
-    and (every setting: Setting {
-      is_answer(puzzle.lids, setting, puzzle.word) == (setting == puzzle.solution)
-    })
-    and (every place in puzzle.solution { place is not none })
-    and (every lid in puzzle.lids { fits_twice(lid, puzzle.word) })
-    and any second in 0..puzzle.lids.size {
-      any first in 0..second { is_dead_end(puzzle, first, second) }
+pub spec fn is_tangle(word: Word, lids: List<Lid>, solution: Setting) -> Bool {
+  3 <= lids.size <= 4
+    and solution.size == lids.size
+    and (every setting: Setting { is_answer(lids, setting, word) == (setting == solution) })
+    and (every place in solution { place is not none })
+    and (every lid in lids { fits_twice(lid, word) })
+    and any second in 0..lids.size {
+      any first in 0..second { is_dead_end(word, lids, solution, first, second) }
     }
 }
 
@@ -29,19 +28,19 @@ spec fn fits_twice(lid: Lid, word: [Vowel]) -> Bool {
 }
 
 // Whether these two lids can fit together while they aren't both turned as in the answer.
-spec fn is_dead_end(puzzle: Puzzle, first: Int, second: Int) -> Bool {
-  require 0 <= first < second < puzzle.lids.size
+spec fn is_dead_end(
+  word: [Vowel],
+  lids: [Lid],
+  solution: Setting,
+  first: Int,
+  second: Int,
+) -> Bool {
+  require 0 <= first < second < lids.size and solution.size == lids.size
 
-  any first_turn in 0..puzzle.word.size {
-    any second_turn in 0..puzzle.word.size {
-      (puzzle.solution[first] != first_turn or puzzle.solution[second] != second_turn)
-        and fit_together(
-          puzzle.lids[first],
-          first_turn,
-          puzzle.lids[second],
-          second_turn,
-          puzzle.word,
-        )
+  any first_turn in 0..word.size {
+    any second_turn in 0..word.size {
+      (solution[first] != first_turn or solution[second] != second_turn)
+        and fit_together(lids[first], first_turn, lids[second], second_turn, word)
     }
   }
 }
@@ -67,14 +66,20 @@ spec fn fit_together(
   }
 }
 
-pub fn is_tangled(puzzle: Puzzle) -> Bool {
-  claim result == is_tangle(puzzle)
+pub fn checked_tangle(word: Word, lids: List<Lid>, solution: Setting) -> Puzzle? {
+  claim (result is not none) == (is_tangle(word, lids, solution) and is_fair(word, lids, solution))
+  claim if result is some(puzzle) {
+    puzzle.word == word and puzzle.lids == lids and puzzle.solution == solution
+  }
 
-  fewest_tangled <= puzzle.lids.size <= most_tangled
-    and puzzle.has_one_answer()
-    and puzzle.solution.all(place => place is not none)
-    and puzzle.lids.all(lid => has_two_fits(lid, puzzle.word))
-    and has_dead_end(puzzle)
+  if not fewest_tangled <= lids.size <= most_tangled or solution.size != lids.size { return none }
+  if solution.any(place => place is none) { return none }
+  if not lids.all(lid => has_two_fits(lid, word)) { return none }
+
+  // Most sets fail here, which is far quicker than trying every setting.
+  if not has_dead_end(word, lids, solution) { return none }
+  puzzle = try Puzzle.checked(word, lids, solution)
+  if puzzle.has_one_answer() { puzzle } else { none }
 }
 
 fn has_two_fits(lid: Lid, word: [Vowel]) -> Bool {
@@ -89,30 +94,29 @@ fn has_two_fits(lid: Lid, word: [Vowel]) -> Bool {
   false
 }
 
-fn has_dead_end(puzzle: Puzzle) -> Bool {
-  for second in 0..puzzle.lids.size {
+fn has_dead_end(word: [Vowel], lids: [Lid], solution: Setting) -> Bool {
+  require solution.size == lids.size
+  claim result == any second in 0..lids.size {
+    any first in 0..second { is_dead_end(word, lids, solution, first, second) }
+  }
+
+  for second in 0..lids.size {
     for first in 0..second {
-      if can_mislead(puzzle, first, second) { return true }
+      if can_mislead(word, lids, solution, first, second) { return true }
     }
   }
 
   false
 }
 
-fn can_mislead(puzzle: Puzzle, first: Int, second: Int) -> Bool {
-  require 0 <= first < second < puzzle.lids.size
-  claim result == is_dead_end(puzzle, first, second)
+fn can_mislead(word: [Vowel], lids: [Lid], solution: Setting, first: Int, second: Int) -> Bool {
+  require 0 <= first < second < lids.size and solution.size == lids.size
+  claim result == is_dead_end(word, lids, solution, first, second)
 
-  for first_turn in 0..puzzle.word.size {
-    for second_turn in 0..puzzle.word.size {
-      if (puzzle.solution[first] != first_turn or puzzle.solution[second] != second_turn)
-          and can_pair(
-            puzzle.lids[first],
-            first_turn,
-            puzzle.lids[second],
-            second_turn,
-            puzzle.word,
-          ) {
+  for first_turn in 0..word.size {
+    for second_turn in 0..word.size {
+      if (solution[first] != first_turn or solution[second] != second_turn)
+          and can_pair(lids[first], first_turn, lids[second], second_turn, word) {
         return true
       }
     }

@@ -2,9 +2,9 @@ import ./cutter { cut_puzzle }
 import ./lessons { Lesson }
 import ./lids { Sector }
 import ./puzzle { is_plainly_wrong, says }
-import ./vowels { Word }
 
 const hooray: Word = [:oo, :er, :eh, :ee]
+const unturned: Setting = [0, 0, 0]
 
 fn read_sector(digits: Str) -> Sector {
   var sector: Sector = [0; 8]
@@ -14,10 +14,6 @@ fn read_sector(digits: Str) -> Sector {
 
 fn read_lids(rows: [Str]) -> List<Lid> {
   rows.map(row => Lid { sectors: row.split(' ').list().map(digits => read_sector(digits)) })
-}
-
-fn unturned(word: Word, lids: List<Lid>) -> Puzzle? {
-  Puzzle.checked(word, lids, lids.map(_ => some(0)))
 }
 
 fn fitting_turns(lid: Lid, word: Word) -> List<Int> {
@@ -31,10 +27,10 @@ test "lids that each fit twice, with one answer and a dead end, are a tangle" {
     "03256400 00030155 20000003 00210100",
   ])
 
-  cut = unturned(hooray, lids) else panic("the lids are unfair")
-  expect is_tangled(cut)
+  expect checked_tangle(hooray, lids, unturned) is not none
   expect lids.map(lid => fitting_turns(lid, hooray)) == [[0, 1], [0, 1], [0, 3]]
-  expect can_mislead(cut, 0, 1) and not can_mislead(cut, 0, 2) and not can_mislead(cut, 1, 2)
+  expect can_mislead(hooray, lids, unturned, 0, 1)
+  expect not can_mislead(hooray, lids, unturned, each(0, 1), 2)
   (first_turn, second_turn) = (each(0..4), each(0..4))
   expect can_pair(lids[0], first_turn, lids[1], second_turn, hooray)
     == (first_turn <= 1 and second_turn == 0)
@@ -47,9 +43,10 @@ test "lids with no dead end are no tangle" {
     "03256401 00100043 20000012 00224100",
   ])
 
-  cut = unturned(hooray, lids) else panic("the lids are unfair")
+  cut = Puzzle.checked(hooray, lids, unturned) else panic("the lids are unfair")
   expect cut.has_one_answer() and lids.all(lid => has_two_fits(lid, hooray))
-  expect not has_dead_end(cut) and not is_tangled(cut)
+  expect not has_dead_end(hooray, lids, unturned)
+  expect checked_tangle(hooray, lids, unturned) is none
 }
 
 test "tangled lids are refused if leaving one off can't be told from the target" {
@@ -60,17 +57,20 @@ test "tangled lids are refused if leaving one off can't be told from the target"
   ])
 
   expect says(lids, hooray) and not is_plainly_wrong([lids[0], lids[2]], hooray)
-  expect unturned(hooray, lids) is none
+  expect lids.all(lid => has_two_fits(lid, hooray)) and has_dead_end(hooray, lids, unturned)
+  expect checked_tangle(hooray, lids, unturned) is none
 }
 
 test "lesson 9's lids are no tangle, since each fits at just one turn" {
   cut = cut_puzzle(Lesson.away.recipe()) else panic("the lesson has no puzzle")
-  expect cut.lids.all(lid => fitting_turns(lid, cut.word).size == 1) and not is_tangled(cut)
+  expect cut.lids.all(lid => fitting_turns(lid, cut.word).size == 1)
+  expect checked_tangle(cut.word, cut.lids, cut.solution) is none
 }
 
 test "a word that repeats itself has two answers, so its lids are no tangle" {
   cut = cut_puzzle(cutter.Recipe { word: [:ee, :oh, :ee, :oh], needed: 3, spares: 0, seed: 1 })
     else panic("no fair puzzle was found")
-  expect cut.lids.all(lid => has_two_fits(lid, cut.word)) and has_dead_end(cut)
-  expect not is_tangled(cut)
+  expect cut.lids.all(lid => has_two_fits(lid, cut.word))
+  expect has_dead_end(cut.word, cut.lids, cut.solution)
+  expect checked_tangle(cut.word, cut.lids, cut.solution) is none
 }
