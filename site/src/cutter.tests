@@ -250,3 +250,5 @@ test "the slowest tangle, and a refusal, cost less than the slowest ordinary lin
     expect 2 * sim.bytes_allocated(() => { _ = cut_puzzle(recipe) }) < limit
   }
 }
+
+test "the last six lessons are tangles" { expect_tangle(lessons.Lesson.all[each(12..18)].recipe()) }

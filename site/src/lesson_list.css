@@ -6,6 +6,7 @@
   list-style: none;
 }
 
+h3 { font: 400 1.25rem var(--font-heading); }
 li { display: grid; margin: 0; }
 
 a {

@@ -5,8 +5,14 @@ import ./play
 import ./vowels { spell }
 
 pub view LessonList(on.choose) {
-  <ol class="lessons">
-    for lesson in Lesson.all {
+  <Lessons are_tangles={false} on.choose={on.choose()}/>
+  <h3>"Tangles"</h3>
+  <Lessons are_tangles={true} on.choose={on.choose()}/>
+}
+
+view Lessons(are_tangles: Bool, on.choose) {
+  <ol class="lessons" class.tangles={are_tangles}>
+    for lesson in Lesson.all.filter(lesson => lesson.is_tangle == are_tangles) {
       challenge = Challenge.lesson(lesson)
       <li>
         <a

@@ -1,18 +1,21 @@
 import ./cutter { cut_puzzle }
 import ./lids { Lid }
 import ./reading { notches_cut }
+import ./wheels { glaze_of }
+
+fn stack_fits(stack: [Lid], word: Word) -> Bool {
+  for blurp, vowel in word {
+    for band in 0..8 {
+      if stack.sum(lid => lid.notch(blurp, band)) > vowel.losses[band] { return false }
+    }
+  }
+
+  true
+}
 
 // In how many of its turns a lid cuts no band too deep.
 fn fits(lid: Lid, word: Word) -> Int {
-  List.filled_by(word.size, turn => Lid { ..lid, turn }).count(turned => {
-    for blurp, vowel in word {
-      for band in 0..8 {
-        if turned.notch(blurp, band) > vowel.losses[band] { return false }
-      }
-    }
-
-    true
-  })
+  List.filled_by(word.size, turn => Lid { ..lid, turn }).count(turned => stack_fits([turned], word))
 }
 
 fn fits_of(lesson: Lesson) -> List<Int> {
@@ -85,4 +88,80 @@ test "the lessons keep their lids, notch for notch" {
     "03000201 00002223 32000000 30020100 20000233",
     "20000004 02000000 00023000 30003000 00202000",
   ]
+}
+
+test "the tangles have the ticket's phrases and numbers of lids" {
+  expect Lesson.all
+      .filter(lesson => lesson.is_tangle)
+      .map(lesson => "{lesson.number()} {lesson.phrase} {lesson.needed}")
+    == [
+      "13 Hooray! 3", "14 Oh wow! 3", "15 Highway 3", "16 Higher 4", "17 Area 4",
+      "18 Who are you? 4",
+    ]
+}
+
+// Their tips are true of just these lids.
+test "the tangles keep their lids, notch for notch" {
+  expect notches_cut(Lesson.hooray.recipe()) == [
+    "20330011 00354100 03256401 00000154",
+    "20000002 00024101 01100311 00000151",
+    "03212000 00000114 00330000 00000001",
+  ]
+  expect notches_cut(Lesson.oh_wow.recipe()) == [
+    "10003502 01005653 20003003 01100004",
+    "20000022 00251013 00000023 02033662",
+    "00133630 00123000 02000010 02000000",
+  ]
+  expect notches_cut(Lesson.highway.recipe()) == [
+    "00230001 01253011 20003112 02234000 02003432",
+    "02000521 00351000 02222100 20000102 00336000",
+    "00000001 00210311 10000000 04100410 00003134",
+  ]
+  expect notches_cut(Lesson.higher.recipe()) == [
+    "02003300 00130110 10000120",
+    "00200011 20000004 02003000",
+    "20000001 00000410 00330011",
+    "02003000 00330100 00000034",
+  ]
+  expect notches_cut(Lesson.area.recipe()) == [
+    "20000010 00021100 00000134 00352000",
+    "10000111 00330000 00000010 02003410",
+    "00330010 02001001 00000013 20000002",
+    "20000002 00310000 02003400 00003011",
+  ]
+  expect notches_cut(Lesson.who_are_you.recipe()) == [
+    "02000022 20000100 00030000 00122000 00000505",
+    "00000046 01000100 00000140 01242200 02000010",
+    "00300100 03000001 00014011 00003304 20000000",
+    "00000433 10000120 00300110 03244211 00256020",
+  ]
+}
+
+// The lids in each way that two or more can fit together without all being turned as in the answer.
+fn dead_ends(lesson: Lesson) -> List<Text> {
+  cut = cut_puzzle(lesson.recipe()) else panic("the lesson has no puzzle")
+  (ids, base) = (List.filled_by(cut.lids.size, id => id), cut.word.size + 1)
+  var found = List<Text>()
+  for number in 0..base.pow(ids.size) {
+    turns = ids.map(id => number / base.pow(id) % base - 1)
+    used = ids.filter(id => turns[id] >= 0)
+    if used.size < 2 or used.all(id => cut.solution[id] == turns[id]) { continue }
+    if stack_fits(used.map(id => Lid { ..copy cut.lids[id], turn: turns[id] }), cut.word) {
+      found.push(used.map(id => glaze_of(id).title).join(" "))
+    }
+  }
+
+  found.sorted()
+}
+
+test "the tangles' tips are true" {
+  expect fits_of(:hooray) == [2, 2, 2]
+  expect dead_ends(:oh_wow) == ["Copper Straw"]
+  expect dead_ends(:highway) == ["Cobalt Straw"]
+  expect dead_ends(:higher) == ["Cobalt Plum", "Copper Cobalt", "Copper Cobalt"]
+  expect dead_ends(:area) == ["Copper Plum"]
+  expect dead_ends(:who_are_you) == ["Cobalt Straw"]
+
+  highway = cut_puzzle(Lesson.highway.recipe()) else panic("the lesson has no puzzle")
+  expect highway.lids.map(lid => lid.sectors.sum(sector => sector.sum())) == [53, 45, 31]
 }

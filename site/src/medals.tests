@@ -5,6 +5,8 @@ import ./speaker { Speaker }
 
 with test_tabs, Speaker = FakeSpeaker {}
 
+const first_lesson = css(".lessons:not(.tangles) li:first-child a")
+
 fn award_shown(tab: BrowserTab) -> List<Text> { tab.texts(css(".victory p")) }
 
 test "solving with the curves earns two stars, and hiding them for the last move earns no more" {
@@ -135,7 +137,7 @@ test "a hint finishes whichever right answer the player is one lid from" {
 test "a hint in one puzzle isn't held against the next" {
   tab = open_puzzle()
   tab.click("Lessons")
-  tab.click(css(".lessons li:first-child a"))
+  tab.click(first_lesson)
   tab.click("Hint")
   tab.back()
   solve(tab)
@@ -144,9 +146,7 @@ test "a hint in one puzzle isn't held against the next" {
 
 test "the curves stay off in the next puzzle, and having seen them in the last isn't held against it" {
   tab = open_puzzle()
-  for label in ["Stack Plum", "Curves", "Lessons", css(".lessons li:first-child a")] {
-    tab.click(label)
-  }
+  for label in ["Stack Plum", "Curves", "Lessons", first_lesson] { tab.click(label) }
 
   expect tab.count(css(".blurp svg")) == 0
   for label in ["Stack Copper", "Turn Copper right"] { tab.click(label) }
@@ -167,7 +167,7 @@ test "stars that were saved for a lesson are kept, whatever its lids are now" {
   tab = open_blank_tab()
   tab.store(:local, "progress", `{"medals":{"i_owe_you":"by_ear"}}`)
   tab.visit("/?puzzle=12")
-  expect tab.texts(css(".kicker"))[0].lower_ascii() == "lesson 12 of 12 · use 4 of the 6 lids"
+  expect tab.texts(css(".kicker"))[0].lower_ascii() == "lesson 12 of 18 · use 4 of the 6 lids"
   for _ in 0..4 { tab.click("Hint") }
   expect award_shown(tab) == ["★☆☆ Solved with a hint"]
   tab.click("Lessons")
@@ -179,4 +179,17 @@ test "progress that can't be read starts the course again" {
   tab.store(:local, "progress", "mud")
   tab.visit("/")
   expect tab.texts(css("header em")) == ["oo, ah, ee"]
+}
+
+test "a player with stars in lessons 1 to 12 keeps them, and starts at the first tangle" {
+  names = "why whee yeah wow hour yay wire yo_yo away oh_yeah iowa i_owe_you".split(' ').list()
+  medals = names.map(name => "\"{name}\":\"unaided\"").join(",")
+  tab = open_blank_tab()
+  tab.store(:local, "progress", "\{\"medals\":\{{medals}}}")
+  tab.visit("/")
+  expect tab.texts(css("header em")) == ["oo, er, eh, ee"]
+  for _ in 0..3 { tab.click("Hint") }
+  expect tab.texts(css(".victory q")) == ["Hooray!"]
+  tab.click("Lessons")
+  expect tab.texts(css(".lessons .stars")).join(" ") == "★★☆ ".repeat(12) + "★☆☆"
 }

@@ -39,7 +39,7 @@ test "a smaller lesson can be chosen while a larger puzzle is still speaking" {
   tab.click("Lessons")
   tab.click(css(".lessons a", showing: "Lesson 2 · 2 lids"))
   expect tab.count(role(:dialog)) == 0
-  expect tab.texts(css(".kicker"))[0].lower_ascii() == "lesson 2 of 12 · use 2 lids"
+  expect tab.texts(css(".kicker"))[0].lower_ascii() == "lesson 2 of 18 · use 2 lids"
   expect tab.count(css(".stacked")) == 0
 }
 
@@ -68,10 +68,10 @@ test "a link opens even if its lids take over a thousand tries, or its seed is h
 test "the last lesson can be said again, and leads to a made-up word" {
   tab = open_tab("/")
   tab.click("Lessons")
-  tab.click(css(".lessons a", showing: "Lesson 12 · 6 lids"))
+  tab.click(css(".lessons a", showing: "Lesson 18 · 4 lids"))
   for _ in 0..4 { tab.click("Hint") }
   tab.click("Say it again")
-  expect tab.texts(css(".from-mud")) == ["I owe you"]
+  expect tab.texts(css(".from-mud")) == ["Who are you?"]
   expect tab.is_visible("Another word") and not tab.is_visible("Next lesson")
 }
 
@@ -104,4 +104,19 @@ test "a link to a tangle of two lids is a bad link" {
   tab = open_tab("/?puzzle=oo-ah-ee-er.2.t.7")
   expect tab.texts(role(:alert))
     == ["That link isn't one of the mud's puzzles, so here's a lesson."]
+}
+
+test "lesson 12 leads on to the tangles, which have their own heading and a part in the guide" {
+  tab = open_tab("/?puzzle=12")
+  expect not tab.has_text(css(".tip"), "last")
+  for _ in 0..4 { tab.click("Hint") }
+  tab.click("Next lesson")
+  expect tab.texts(css(".kicker"))[0].lower_ascii() == "lesson 13 of 18 · a tangle · use 3 lids"
+
+  tab.click("Lessons")
+  expect tab.texts(css(".panel h3")) == ["Tangles"] and tab.count(css(".lessons a")) == 18
+  expect tab.texts(css("h3 + .lessons b"))
+    == ["oo er eh ee", "oh oo ah oo", "ah ee oo eh ee", "ah ee er", "eh er ee ah", "oo ah er ee oo"]
+  for label in ["Close", "How to play"] { tab.click(label) }
+  expect tab.has_text(css(".panel"), "Each lid alone fits at two turns or more")
 }

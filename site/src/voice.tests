@@ -22,7 +22,7 @@ test "a right attempt is the target's sound, sample for sample, and a wrong one 
 test "in every lesson, the solved mud sounds just like the frog, and then says the word"
     with test_tabs, Speaker = FakeSpeaker {} {
   set_time_limit(120s)
-  lesson = Lesson.all[each(0..12)]
+  lesson = Lesson.all[each(0..18)]
   tab = open_tab("/?puzzle={lesson.number()}")
   tab.click("Hear the target")
   for _ in 0..lesson.needed {
