@@ -5,12 +5,15 @@ import ./bands { Losses, band_count }
 import ./lids { Lid, Sector, deepest_notch }
 import ./puzzle { Puzzle }
 import ./tangles { checked_tangle, fewest_tangled, is_tangle }
-import ./vowels { Word }
+import ./vowels { Vowel, Word }
 
 // The hardest words, such as "oo oh" with six lids, get a fair set in about one try in 280.
 // The odds against this many failures in a row are over 10^45 to one.
 pub const most_tries = 30_000
 const widest_bite = 3
+
+// The page picks its seeds from this many, which keeps links short.
+pub const seed_count = 100_000
 
 pub const most_needed = 4
 pub const most_spares = 2
@@ -44,6 +47,28 @@ pub fn cut_puzzle(recipe: Recipe) -> Puzzle? {
   }
 
   search(recipe).map(found => found.puzzle)
+}
+
+// A recipe like this one, for vowels that are picked at random.
+pub fn another_like(like: Recipe, edit rng: Rng) -> Recipe {
+  claim result.word.size == like.word.size
+  claim result == Recipe { ..like, word: result.word, seed: result.seed }
+  claim if like.is_tangle { result.word != like.word and cut_puzzle(result) is not none }
+
+  // Tangles of three vowels and three lids are the rarest, and one pick in 42 gets a new one.
+  for _ in 0..most_tries {
+    recipe = Recipe {
+      ..like,
+      word: rng.sample(Vowel.all, like.word.size),
+      seed: rng.below(seed_count),
+    }
+
+    if not like.is_tangle or (recipe.word != like.word and cut_puzzle(recipe) is not none) {
+      return recipe
+    }
+  }
+
+  panic("no other word of this size has a tangle")
 }
 
 pub fn search(recipe: Recipe) -> Found? {

@@ -252,3 +252,20 @@ test "the slowest tangle, and a refusal, cost less than the slowest ordinary lin
 }
 
 test "the last six lessons are tangles" { expect_tangle(lessons.Lesson.all[each(12..18)].recipe()) }
+
+// No word of two vowels has a tangle, so these are all the sizes that one can have.
+test "a tangle of any size leads to another word's" (seed: Int) {
+  set_time_limit(120s)
+  words: List<Word> = [[:oo, :ah, :eh], [:oo, :er, :eh, :ee], [:ah, :ee, :oo, :eh, :ee]]
+  like = tangle_of(words[each(0..3)], each(3, 4), 1)
+  var rng = random.new(seed)
+  next = another_like(like, edit rng)
+  cut = cut_puzzle(next) else panic("no tangle was found")
+  expect next.is_tangle and cut.word != like.word
+  expect cut.word.size == like.word.size and cut.lids.size == like.needed
+}
+
+test "no word of two vowels has a tangle" {
+  word: Word = [Vowel.all[each(0..7)], Vowel.all[each(0..7)]]
+  expect cut_puzzle(tangle_of(word, each(3, 4), 1)) is none
+}

@@ -1,6 +1,6 @@
-import test_tabs { css, open_tab, role, wait }
+import test_tabs { BrowserTab, css, open_tab, role, wait }
 import ./listening { FakeSpeaker, played }
-import ./reading { notches, on_shelf, open_puzzle, solve }
+import ./reading { notches, on_pot, on_shelf, open_puzzle, solve }
 import ./speaker { Speaker }
 import ./synth
 
@@ -63,4 +63,73 @@ test "a vowel's key cuts off the mud, and is silent when the sound is off"
   wait(5s)
   for label in ["Close", "Sound", "Your own word", "Add ah"] { tab.click(label) }
   expect played() == [synth.speak([Vowel.oo.losses])]
+}
+
+fn kicker(tab: BrowserTab) -> Text { tab.texts(css(".kicker"))[0].lower_ascii() }
+
+fn ask_for_tangle(tab: BrowserTab, vowels: Str) {
+  for label in ["Your own word", "Tangle"] { tab.click(label) }
+  for name in vowels.split(' ') { tab.click("Add {name}") }
+  tab.type("Lids to stack", "4")
+  tab.click("Cut the lids")
+}
+
+test "a tangle of one's own gets its lids, and its link gives another tab the same ones" {
+  tab = open_tab("/")
+  ask_for_tangle(tab, "oo ah ee er")
+  expect kicker(tab) == "a made-up word · a tangle · use 4 lids" and tab.count(role(:dialog)) == 0
+  expect tab.address().starts_with("/?puzzle=oo-ah-ee-er.4.t.")
+  other = open_tab(tab.address())
+  for glaze in ["copper", "cobalt", "straw", "plum"] {
+    expect notches(tab, glaze).size == 4 and notches(other, glaze) == notches(tab, glaze)
+  }
+}
+
+test "a word with no tangle is refused, and keeps its vowels and the puzzle in play" {
+  vowels = each("oo ee", "oo ah ee", "ee oh ee oh")
+  tab = open_puzzle()
+  tab.click("Stack Plum")
+  ask_for_tangle(tab, vowels)
+  expect tab.has_text(role(:alert), "No tangle was found for these vowels. Try other vowels")
+  expect tab.texts(css("output")) == [vowels.replace(" ", ", ")]
+  expect tab.address() == "/?puzzle=oo-ah-ee.3.1.7" and on_pot(tab) == ["Plum"]
+
+  tab.click("Tangle")
+  expect tab.count(role(:alert)) == 0
+  tab.click("Cut the lids")
+  expect kicker(tab) == "a made-up word · use 4 of the 5 lids"
+  expect tab.texts(css(".blurp b")).join(" ") == vowels
+}
+
+test "a refusal goes when the word is changed, and the new word can be cut" {
+  tab = open_tab("/")
+  ask_for_tangle(tab, "oo ah ee")
+  expect tab.count(role(:alert)) == 1
+  tab.click("Add er")
+  expect tab.count(role(:alert)) == 0
+  tab.click("Cut the lids")
+  expect tab.texts(css(".blurp b")) == ["oo", "ah", "ee", "er"]
+}
+
+test "the Tangle switch allows three or four lids and no spares" {
+  tab = open_tab("/")
+  tab.click("Your own word")
+  tab.type("Lids to stack", "1")
+  tab.type("Spare lids", "2")
+  tab.click("Tangle")
+  expect tab.value("Lids to stack") == "3" and tab.attribute("Lids to stack", "min") == "3"
+  expect tab.value("Spare lids") == "0" and tab.is_disabled("Spare lids")
+  tab.click("Tangle")
+  expect tab.attribute("Lids to stack", "min") == "1" and tab.value("Spare lids") == "2"
+}
+
+test "after the last lesson, each other word is a tangle of five vowels and four lids" {
+  set_time_limit(120s)
+  tab = open_tab("/?puzzle=18")
+  for _ in 0..3 {
+    for _ in 0..4 { tab.click("Hint") }
+    tab.click("Another word")
+    expect kicker(tab) == "a made-up word · a tangle · use 4 lids"
+    expect tab.count(css(".blurp")) == 5 and on_shelf(tab).size == 4
+  }
 }
