@@ -8,8 +8,9 @@
   padding: 16px 22px 4px;
 }
 
-.toolbar, .aids { display: flex; flex-wrap: wrap; align-items: center; gap: 8px; }
-.aids { margin-left: auto; gap: 4px 12px; }
+.toolbar, .moves, .aids { display: flex; flex-wrap: wrap; align-items: center; gap: 8px; }
+.moves { margin-left: auto; gap: 0; }
+.aids { gap: 4px 12px; }
 .hear-target { background: var(--target); color: #10302a; }
 
 .outcome { position: sticky; bottom: 0; z-index: 3; }
@@ -26,5 +27,5 @@
 @media (width < 700px) {
   .bench { padding-inline: 10px; }
   .toolbar > button { flex: 1; }
-  .aids { width: 100%; justify-content: space-between; gap: 4px; }
+  .moves, .aids { width: 100%; justify-content: space-around; }
 }

@@ -42,10 +42,18 @@ view Toolbar() {
       <Icon name={icons.ear}/>"Hear the target"
     </button>
     <button on.click={play.say_attempt()}><Icon name={icons.play}/>"Hear the mud"</button>
-    <div class="aids">
+    <div class="moves">
+      <button class="ghost" disabled={not play.can_undo} on.click={play.undo()}>
+        <Icon name={icons.undo_2}/>"Undo"
+      </button>
+      <button class="ghost" on.click={play.start_again()}>
+        <Icon name={icons.skip_back}/>"Start again"
+      </button>
       <button class="ghost" disabled={play.is_solved} on.click={play.hint()}>
         <Icon name={icons.lightbulb}/>"Hint"
       </button>
+    </div>
+    <div class="aids">
       <label>
         <input
           type="checkbox"

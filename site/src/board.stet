@@ -121,6 +121,11 @@ pub fn Board.is_solved(self) -> Bool {
   says(@stack(), @puzzle.word)
 }
 
+// The mud answers every move but such a turn.
+pub fn Board.differs_only_by_turns_on_shelf(self, other: Board) -> Bool {
+  @order == other.order and @setting() == other.setting() and @on_pot().all(id => @positions[id] == other.positions[id])
+}
+
 // Turns a lid clockwise, or the other way if `clicks` is negative.
 pub fn Board.turn(edit self, id: Int, clicks: Int) {
   claim @puzzle == old @puzzle and @order == old @order

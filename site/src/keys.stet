@@ -3,7 +3,7 @@ import widgets/shortcuts { Command }
 import ./play
 import ./wheels { glaze_of }
 
-pub type Shortcut = hear_target | hear_mud | turn(Int) | toggle(Int)
+pub type Shortcut = hear_target | hear_mud | undo | start_again | turn(Int) | toggle(Int)
 
 pub live commands = commands_for(play.game.positions.size)
 
@@ -13,6 +13,8 @@ fn commands_for(lid_count: Int) -> List<Command<Shortcut>> {
   var all: List<Command<Shortcut>> = [
     Command { id: Shortcut.hear_target, label: "Hear the target", keys: "t" },
     Command { id: Shortcut.hear_mud, label: "Hear the mud", keys: "m" },
+    Command { id: Shortcut.undo, label: "Undo", keys: "u" },
+    Command { id: Shortcut.start_again, label: "Start again", keys: "0" },
   ]
 
   for id in 0..lid_count {
@@ -29,6 +31,8 @@ pub fn press(event: KeyEvent) {
   match shortcut {
     :hear_target => play.say_target()
     :hear_mud => play.say_attempt()
+    :undo => play.undo()
+    :start_again => play.start_again()
     :turn(id) => play.turn(id, 1)
     :toggle(id) => play.toggle(id)
   }

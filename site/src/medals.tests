@@ -74,7 +74,7 @@ test "dragging a lid onto the pot is a move, and one that solves the lesson earn
   expect award_shown(tab) == ["★★☆ Solved with no hints"]
 }
 
-type Step = turn | toggle | hint | curves | curves_in_other_tab | reload
+type Step = turn | toggle | hint | curves | curves_in_other_tab | reload | undo | start_again
 type Steps = List<Step> where it.size <= 8
 
 // This goes by what's on the screen, and not by what the page thinks that it has shown.
@@ -96,9 +96,12 @@ test "the stars, shown and saved, go by the help that was seen from the first mo
       :curves => tab.click("Curves")
       :curves_in_other_tab => other.click("Curves")
       :reload => tab.reload()
+      :undo => tab.press("u")
+      :start_again => tab.click("Start again")
     }
 
-    has_moved = step is :turn | :toggle | :hint or (has_moved and step != :reload)
+    has_moved =
+      step is :turn | :toggle | :hint or (has_moved and step is not :reload | :start_again)
     had_hint = step == :hint or (has_moved and had_hint)
     saw_curves = has_moved and (saw_curves or tab.count(css(".blurp svg")) > 0)
     if tab.count(css(".victory")) > 0 { break }

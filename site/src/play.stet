@@ -1,9 +1,9 @@
 // The puzzle that's being played, and the moves that the player can make.
 import router
 import storage
-import ./board { Board }
 import ./challenges { Challenge, read_code }
 import ./cutter { cut_puzzle }
+import ./history { History }
 import ./lessons { Lesson }
 import ./medals { Help, Medal, Progress }
 import ./spinning
@@ -36,7 +36,9 @@ pub live has_no_tangle = @asks_for_tangle and @linked_tangle is none
 live wanted: Challenge = if @has_no_tangle { :lesson(@home) } else { @linked else :lesson(@home) }
 
 pub var challenge = @wanted
-pub var game = deal()
+var history = deal()
+pub live game = @history.board
+pub live can_undo = @history.can_undo()
 var help = Help(@saved_curves.value)
 pub live shows_curves = @help.shows_curves
 
@@ -54,13 +56,8 @@ task follow_address {
   restart on @wanted
 
   if @wanted == @challenge { return }
-  voice.stop()
-  spinning.let_all_go()
   @challenge = @wanted
-  @game = deal()
-  @help = Help(@saved_curves.value)
-  @earned = none
-  @hinted_lid = none
+  begin(deal())
   Window.scroll("html", 0, 0)
 }
 
@@ -71,34 +68,64 @@ task follow_curves {
   @help.note(:switch_curves(@saved_curves.value))
 }
 
-fn deal() -> Board {
-  Board(@linked_tangle else cut_puzzle(@wanted.recipe()) else panic("no fair puzzle was found"))
+fn deal() -> History {
+  History(@linked_tangle else cut_puzzle(@wanted.recipe()) else panic("no fair puzzle was found"))
 }
 
-pub fn turn(id: Int, clicks: Int) {
-  @game.turn(id, clicks)
+fn begin(dealt: History) {
+  voice.stop()
+  spinning.let_all_go()
+  @history = dealt
+  @help = Help(@saved_curves.value)
+  @earned = none
+  @hinted_lid = none
+}
+
+pub fn start_again() { begin(History(@game.puzzle)) }
+
+pub fn turn(id: Int, clicks: Int, is_same_move: Bool = false) {
+  var next = copy @game
+  next.turn(id, clicks)
+  if is_same_move { @history.extend(next) } else { @history.advance(next) }
   note_move()
   if @game.positions[id].is_on_pot { say_attempt(after_move: true) }
 }
 
 pub fn toggle(id: Int) {
-  @game.toggle(id)
+  var next = copy @game
+  next.toggle(id)
+  @history.advance(next)
   note_move()
   say_attempt(after_move: true)
 }
 
 pub fn move(id: Int, is_on_pot: Bool, above: Int?) {
-  @game.move(id, is_on_pot, above)
+  var next = copy @game
+  next.move(id, is_on_pot, above)
+  @history.advance(next)
   note_move()
   say_attempt(after_move: true)
 }
 
 pub fn hint() {
-  id = @game.hint() else return
+  var next = copy @game
+  id = next.hint() else return
+  @history.advance(next)
   @help.note(:hint)
   note_move()
   if not @is_solved { @hinted_lid = id }
   say_attempt(after_move: true)
+}
+
+pub fn undo() {
+  if not @can_undo { return }
+
+  // A drag can't carry on a move that's been taken back.
+  spinning.let_all_go()
+  before = copy @game
+  @history.undo()
+  note_move()
+  if not @game.differs_only_by_turns_on_shelf(before) { say_attempt(after_move: true) }
 }
 
 fn note_move() {

@@ -4,7 +4,8 @@ import browser
 import ./play
 
 // `stride` is how many pixels to the right make one clockwise click, and may be negative.
-data Grip { lid: Int, x: F64, stride: F64 }
+// `clicks` is how far this drag has turned the lid so far.
+data Grip { lid: Int, x: F64, stride: F64, clicks: Int = 0 }
 
 // A lid clicks over once it's been dragged this much of the way. That's past half, so that a
 // trembling hand doesn't rattle it back and forth.
@@ -32,8 +33,13 @@ pub fn follow(event: PointerEvent) {
   strides = (event.client_x - held.x) / held.stride
   if strides.abs() < tipping_point { return }
   clicks = strides.round().to_int() else return
-  @grips[event.id] = Grip { ..held, x: held.x + F64(clicks) * held.stride }
-  play.turn(held.lid, clicks)
+  @grips[event.id] = Grip {
+    ..held,
+    x: held.x + F64(clicks) * held.stride,
+    clicks: held.clicks + clicks,
+  }
+
+  play.turn(held.lid, clicks, is_same_move: held.clicks != 0)
 }
 
 fn let_go(pointer: Int) { _ = @grips.swap_remove(pointer) }

@@ -99,3 +99,62 @@ test "whatever happens during a drag, no lid turns unless the press that's down 
   tab.pointer_up()
   sweep_over_lids(tab)
 }
+
+fn drag_through(tab: BrowserTab, stops: [F64]) {
+  rim = css(".lid-copper .rim")
+  tab.point_at(rim, 200.0, 20.0)
+  tab.pointer_down()
+  for x in stops { tab.point_at(rim, x, 20.0) }
+  tab.pointer_up()
+}
+
+test "a whole drag is one move to undo, and the next drag is another" {
+  tab = open_puzzle()
+  drag_through(tab, [80.0, 200.0, 320.0, 440.0])
+  drag_through(tab, [80.0])
+  for expected in [turned_right, turned_left] {
+    expect notches(tab, "copper")[0] == expected
+    tab.click("Undo")
+  }
+
+  expect notches(tab, "copper")[0] == unturned and tab.is_disabled("Undo")
+}
+
+test "a drag that ends where it began leaves nothing to undo" {
+  tab = open_puzzle()
+  tab.click("Turn Plum right")
+  drag_through(tab, [320.0, 200.0])
+  tab.click("Undo")
+  expect notches(tab, "plum")[0] == "00003300" and tab.is_disabled("Undo")
+}
+
+test "Undo or Start again in mid-drag lets go of the lid" {
+  tab = open_puzzle()
+  rim = css(".lid-copper .rim")
+  tab.point_at(rim, 200.0, 20.0)
+  tab.pointer_down()
+  tab.point_at(rim, 320.0, 20.0)
+  tab.press(each("u", "0"))
+  tab.point_at(rim, 440.0, 20.0)
+  expect notches(tab, "copper")[0] == unturned and tab.is_disabled("Undo")
+}
+
+// Two fingers that move together are a pinch, which the browser takes for itself.
+test "a finger and the mouse that drag two lids at once make two moves" {
+  tab = open_puzzle()
+  dealt = all_rims(tab)
+  (first, second) = (css(".lid-copper .rim"), css(".lid-plum .rim"))
+  tab.finger_down(first, 100.0, 20.0)
+  tab.point_at(second, 100.0, 20.0)
+  tab.pointer_down()
+  for x in [220.0, 340.0] {
+    tab.finger_move(first, x, 20.0)
+    tab.point_at(second, x, 20.0)
+  }
+
+  tab.pointer_up()
+  tab.finger_up()
+  expect notches(tab, "copper")[0] == turned_left and notches(tab, "plum")[0] == "04444400"
+  for _ in 0..2 { tab.click("Undo") }
+  expect all_rims(tab) == dealt and tab.is_disabled("Undo")
+}
