@@ -59,7 +59,7 @@ test "nothing that stays on the screen covers a lid's control that has the focus
   for _ in 0..4 { tab.click("Hint") }
   wait(1s)
   count = tab.count(css(".rack button"))
-  tab.focus("Sound")
+  tab.focus("Compare blurp 5, oo")
   for key in List.filled(count, "tab") + List.filled(count - 1, "shift+tab") {
     tab.press(key)
     focused = tab.bounding_box(css(".rack :focus"))

@@ -1,4 +1,5 @@
 .blurp {
+  position: relative;
   display: grid;
   grid-template-columns: minmax(0, 1fr);
   align-content: space-between;
@@ -13,6 +14,25 @@
 .blurp.sounding { outline-color: var(--attempt); }
 .hearing-target .sounding { outline-color: var(--target); }
 .blurp.matched { background: #1c3a35; }
+
+.compare { position: absolute; inset: 0; width: auto; height: auto; border-radius: inherit; background: none; cursor: pointer; }
+.compare:hover { box-shadow: inset 0 0 0 1px #ffffff50; }
+
+.whose {
+  position: absolute;
+  inset: auto 0 0;
+  margin: 0;
+  padding-block: 2px;
+  border-radius: 0 0 12px 12px;
+  background: var(--attempt);
+  color: #2a1614;
+  font-size: 0.75rem;
+  font-weight: 700;
+  text-align: center;
+  white-space: nowrap;
+}
+
+.hearing-target .whose { background: var(--target); }
 
 figcaption, .verdict {
   display: flex;

@@ -16,12 +16,12 @@ pub view Charts() {
       <Legend/>
     } else {
       <p class="legend muted">
-        "You're playing by ear. Listen to each blurp, and compare it with the frog's."
+        "You're playing by ear. Press a blurp's card to compare it with the frog's."
       </p>
     }
     <div class="blurps">
       for i, vowel in play.word key i {
-        <Blurp vowel={vowel} losses={play.attempt[i]} is_sounding={voice.sounding?.blurp == i}/>
+        <Blurp blurp={i} vowel={vowel} losses={play.attempt[i]}/>
       }
     </div>
   </section>
@@ -37,10 +37,11 @@ view Legend() {
   </ul>
 }
 
-view Blurp(vowel: Vowel, losses: Losses, is_sounding: Bool) {
+view Blurp(blurp: Int, vowel: Vowel, losses: Losses) {
+  live is_sounding = voice.sounding?.blurp == blurp
   live steps_off = steps_between(losses, vowel.losses)
 
-  <figure class="blurp" class.matched={@steps_off == 0} class.sounding={is_sounding}>
+  <figure class="blurp" class.matched={@steps_off == 0} class.sounding={@is_sounding}>
     <figcaption><b>{vowel.name}</b> <small>"as in {vowel.as_in}"</small></figcaption>
     if play.shows_curves { <Curves vowel={vowel} losses={losses}/> }
     <p class="verdict">
@@ -53,6 +54,18 @@ view Blurp(vowel: Vowel, losses: Losses, is_sounding: Bool) {
         <small>"not yet"</small>
       }
     </p>
+    if @is_sounding and voice.sounding?.is_alone == true {
+      <p class="whose">
+        if voice.is_saying(:target) { "The frog" } else { "Your mud" }
+      </p>
+    }
+
+    // This lies over the card, since a button round it would hide the chart from screen readers.
+    <button
+      class="plain compare"
+      aria-label="Compare blurp {blurp + 1}, {vowel.name}"
+      on.click={play.compare(blurp)}
+    ></button>
   </figure>
 }
 

@@ -38,3 +38,13 @@ test "a blurp is captioned as the vowel that it sounds like, though another is f
 
   expect tab.texts(css(".verdict q"))[0] == "oo-ish"
 }
+
+test "a press anywhere on a card plays its blurp" {
+  tab = open_puzzle()
+  card = css(".blurp:nth-child(2)")
+  expect tab.bounding_box(card) == tab.bounding_box("Compare blurp 2, ah")
+  tab.point_at(card, 40.0, each(10.0, 100.0, 180.0))
+  tab.pointer_down()
+  tab.pointer_up()
+  expect tab.texts(css(".sounding b, .whose")) == ["ah", "The frog"]
+}

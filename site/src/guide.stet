@@ -30,6 +30,7 @@ pub view Primer() {
 
 pub view Guide() {
   <Primer/>
+  <p>"Press a blurp's card to hear just that blurp, from the frog and then from the mud."</p>
   <h3>"Tangles"</h3>
   <p>
     "Lids fit if together they cut no pitch deeper than the target does. A tangle has three or four lids, no spares and just one answer. Each lid alone fits at two turns or more, so you have to weigh them against each other. Beware of dead ends: two lids can fit together and still be wrong."

@@ -196,3 +196,18 @@ test "a player with stars in lessons 1 to 12 keeps them, and starts at the first
   tab.click("Lessons")
   expect tab.texts(css(".lessons .stars")).join(" ") == "★★☆ ".repeat(12) + "★☆☆"
 }
+
+test "pressing a card while the curves show costs no star" {
+  tab = open_tab("/")
+  for label in [
+    "Compare blurp 1, oo",
+    "Curves",
+    "Stack Copper",
+    "Compare blurp 2, ah",
+    "Turn Copper right",
+  ] {
+    tab.click(label)
+  }
+
+  expect award_shown(tab) == ["★★★ Solved with no hints or curves"]
+}

@@ -143,6 +143,8 @@ pub fn toggle_curves() { @saved_curves.set(not @shows_curves) }
 
 pub fn say_target() { voice.say(vowels.pronounce(@word), [:target]) }
 
+pub fn compare(blurp: Int) { voice.compare(blurp, @word[blurp].losses, @attempt[blurp]) }
+
 pub fn say_attempt(after_move: Bool = false) {
   voice.say(
     @attempt,

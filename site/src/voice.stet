@@ -8,7 +8,10 @@ import ./synth
 // The player gets this long to make another move before the mud answers.
 const pause_after_move = 350ms
 
-pub data Sounding { part: Part, blurp: Int, losses: Losses }
+// If a line is one blurp that's been picked out of the word, `picked` says which.
+data Line { part: Part, blurps: Utterance, picked: Int? = none }
+
+pub data Sounding { part: Part, blurp: Int, losses: Losses, is_alone: Bool }
 
 pub var sounding: Sounding? = none
 
@@ -26,21 +29,38 @@ pub live mud_sounding: Sounding? = if is_saying(:target) { none } else { @soundi
 
 pub fn is_saying(part: Part) -> Bool { @sounding?.part == part }
 
-// Says the blurps once for each of `parts`, and cuts off whatever was being said.
-pub action say(blurps: Utterance, parts: List<Part>, after_move: Bool = false) {
+// Says the blurps once for each of `parts`.
+pub fn say(blurps: Utterance, parts: List<Part>, after_move: Bool = false) {
+  recite(parts.map(part => Line { part, blurps: copy blurps }), after_move)
+}
+
+// Says just one blurp of the target, and then the same one of the attempt.
+pub fn compare(blurp: Int, target: Losses, attempt: Losses) {
+  recite(
+    [
+      Line { part: :target, blurps: [target], picked: blurp },
+      Line { part: :attempt, blurps: [attempt], picked: blurp },
+    ],
+    false,
+  )
+}
+
+// This cuts off whatever was being said.
+action recite(lines: List<Line>, after_move: Bool) {
   restart if running
 
   @has_no_audio = not Speaker.wake()
   fall_silent()
   if after_move { await sleep(pause_after_move) }
-  for part in parts {
-    if not @is_muted { play_part(part, blurps) }
-    for blurp, losses in blurps {
-      @sounding = Sounding { part, blurp, losses }
+  for line in lines {
+    (part, is_alone) = (line.part, line.picked is not none)
+    if not @is_muted { play_part(part, line.blurps) }
+    for i, losses in line.blurps {
+      @sounding = Sounding { part, blurp: line.picked else i, losses, is_alone }
       await sleep(if part == :word { synth.slurred_beat } else { synth.beat })
     }
 
-    if part != :target { @laps += 1 }
+    if part != :target and not is_alone { @laps += 1 }
   }
 
   @sounding = none
@@ -53,7 +73,7 @@ pub fn try_out(losses: Losses) {
 }
 
 pub fn stop() {
-  say.stop()
+  recite.stop()
   fall_silent()
 }
 

@@ -175,3 +175,39 @@ test "each chart lights up in its turn, and a new sound starts from the first" w
   wait(700ms)
   expect tab.count(css(".sounding")) == 0
 }
+
+test "a card plays its blurp of the target and then of the mud, and that's no move"
+    with test_tabs, Speaker = FakeSpeaker {} {
+  tab = open_tab("/")
+  for label in ["Curves", "Stack Copper", "Compare blurp 1, oo"] { tab.click(label) }
+  wait(5s)
+  heard = [synth.speak([vowels.Vowel.oo.losses]), synth.speak([vowels.Vowel.ah.losses])]
+  expect played() == heard
+
+  for label in ["Sound", "Compare blurp 1, oo"] { tab.click(label) }
+  wait(5s)
+  expect played() == heard
+  tab.click("Undo")
+  expect on_pot(tab) == [] and tab.is_disabled("Undo")
+}
+
+test "a card shows whose blurp is playing, and answers to the keyboard"
+    with test_tabs, Speaker = FakeSpeaker {} {
+  tab = open_tab("/")
+  tab.click("Stack Copper")
+  tab.press_in("Compare blurp 3, ee", each("enter", "space"))
+  expect tab.texts(css(".sounding b, .sounding .whose, .from-frog")) == ["ee", "ee", "The frog"]
+  wait(700ms)
+  expect tab.texts(css(".sounding b, .sounding .whose, .from-mud")) == ["oo", "ee", "Your mud"]
+  wait(700ms)
+  expect tab.count(css(".sounding, .whose")) == 0
+  expect played() == [synth.speak([vowels.Vowel.ee.losses]), synth.speak([vowels.Vowel.oo.losses])]
+}
+
+test "a move cuts a card's blurps short, so the mud's old sound isn't played"
+    with test_tabs, Speaker = FakeSpeaker {} {
+  tab = open_puzzle()
+  for label in ["Compare blurp 2, ah", "Stack Copper"] { tab.click(label) }
+  wait(5s)
+  expect played() == [synth.speak([vowels.Vowel.ah.losses]), synth.speak(losses_shown(tab))]
+}
