@@ -15,6 +15,7 @@
   /* The lids' controls take this much room, to the left of the columns for the blurps. */
   --gutter: 216px;
   --dial-size: 56px;
+  --chart-height: clamp(80px, 15vh, 170px);
 }
 
 body, .app { background: var(--night); }
@@ -40,7 +41,7 @@ body, .app { background: var(--night); }
 }
 
 @media (width < 700px) {
-  :root { --dial-size: 44px; }
+  :root { --dial-size: 44px; --chart-height: 80px; }
   .ledger { grid-template-columns: minmax(0, 1fr); gap: 6px; }
   .blurps > * { margin-inline: 2px; }
 }

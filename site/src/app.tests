@@ -1,4 +1,4 @@
-import test_tabs { css, open_tab, wait }
+import test_tabs { BrowserTab, css, open_tab, wait }
 
 with test_tabs
 
@@ -65,4 +65,27 @@ test "nothing that stays on the screen covers a lid's control that has the focus
     focused = tab.bounding_box(css(".rack :focus"))
     expect not tab.bounding_boxes(css(".charts, .victory")).any(cover => cover.overlaps(focused))
   }
+}
+
+fn expect_every_lid_in_sight(tab: BrowserTab) {
+  wait(1s)
+  rows = tab.bounding_boxes(css(".sortable-row"))
+  covers = tab.bounding_boxes(css(".charts, .victory"))
+  expect rows.size == 6 and tab.bounding_box(css(".kicker")).y >= 0.0
+  expect rows.all(
+    row => row.y + row.height <= 800.0 and not covers.any(cover => cover.overlaps(row))
+  )
+}
+
+test "at 1280 by 800, all six lids of lesson 12 show without scrolling, wherever they are" {
+  set_time_limit(120s)
+  tab = open_tab("/?puzzle=12")
+  tab.resize(1280, 800)
+  expect_every_lid_in_sight(tab)
+  for title in ["Copper", "Cobalt", "Straw", "Plum", "Moss"] { tab.click("Stack {title}") }
+  expect_every_lid_in_sight(tab)
+  tab.click("Stack Chalk")
+  expect_every_lid_in_sight(tab)
+  while tab.is_enabled("Hint") { tab.click("Hint") }
+  expect_every_lid_in_sight(tab)
 }

@@ -24,6 +24,13 @@
   .roomy { --gutter: 240px; --dial-size: 80px; }
 }
 
+/* One with many has them smaller, so that all six show in a window that's 800 pixels high. */
+@media (width >= 700px) and (height < 1000px) {
+  .crowded { --dial-size: 44px; --chart-height: clamp(80px, 10.5vh, 170px); gap: 7px; padding-top: 10px; }
+  .crowded :global(.rack .sortable-row) { padding-block: 3px 1px; }
+  .crowded :global(.rack .buttons button) { height: 26px; min-height: 0; }
+}
+
 @media (width < 700px) {
   .bench { padding-inline: 10px; }
   .toolbar > button { flex: 1; }

@@ -52,7 +52,7 @@ q { font: italic 1rem/1.4 var(--font-heading); }
   figcaption, .verdict { flex-direction: column; align-items: center; padding-inline: 0; }
 }
 
-svg { display: block; width: 100%; height: clamp(80px, 15vh, 170px); }
+svg { display: block; width: 100%; height: var(--chart-height); }
 path { fill: none; vector-effect: non-scaling-stroke; transition: d 0.3s; }
 .rule { stroke: #ffffff12; }
 .target-area { fill: var(--target); opacity: 0.2; }
@@ -65,6 +65,22 @@ g, .to-cut { color: var(--target); }
 .gap { stroke: currentColor; stroke-width: 3; }
 .short .gap { stroke-width: 1.5; stroke-dasharray: 2 3; }
 .dot { stroke: currentColor; stroke-width: 7; stroke-linecap: round; }
+.off-chart { fill: currentColor; stroke: var(--well); stroke-width: 1; }
+
+/* A number such as -13 is wider than a narrow chart's column, so neighbors go on different lines. */
+.to-cut { font-size: min(0.8rem, 6cqw); }
+
+@container (width < 180px) {
+  .to-cut { font-size: min(0.8rem, 12cqw); line-height: 1.1; padding-top: 3px; align-items: start; }
+  .to-cut span:nth-child(even) { margin-top: 1lh; }
+}
+
+@container (width < 95px) {
+  .to-cut { font-size: min(0.8rem, 15cqw); }
+  .to-cut span:nth-child(3n + 1) { margin-top: 0; }
+  .to-cut span:nth-child(3n + 2) { margin-top: 1lh; }
+  .to-cut span:nth-child(3n) { margin-top: 2lh; }
+}
 
 .legend {
   display: grid;
@@ -82,6 +98,7 @@ g, .to-cut { color: var(--target); }
 .key-attempt { color: var(--attempt); }
 .legend .key-short { color: var(--short); border-top-style: dotted; }
 .key-over { color: var(--over); }
+.legend .key-off-chart { height: 10px; border: 0; background: var(--over); clip-path: polygon(20% 0, 80% 0, 50% 100%); }
 
 @media (width < 700px) {
   .legend { display: flex; flex-wrap: wrap; justify-content: space-between; gap: 0 6px; font-size: 0.68rem; }
@@ -92,7 +109,8 @@ g, .to-cut { color: var(--target); }
   figcaption, .verdict { padding-block: 2px; }
   small { font-size: 0.68rem; }
   q { font-size: 0.8rem; }
-  svg { height: 80px; }
+  .whose { padding-block: 1px; font-size: 0.68rem; }
+  .gap { stroke-width: 2; }
   .dot { stroke-width: 5; }
 }
 

@@ -1,7 +1,9 @@
 // A chart for each blurp, with what the mud says drawn over what it should say.
 import ./bands { Losses }
 import ./hearing { hear, steps_between }
-import ./outlines { area_under, band_x, chart_height, chart_width, curve, loss_y }
+import ./outlines {
+  area_under, arrowhead, band_x, chart_height, chart_width, curve, deepest_charted, loss_y,
+}
 import ./play
 import ./voice
 import ./vowels { Vowel }
@@ -33,6 +35,7 @@ view Legend() {
     <li><i class="key-attempt"></i>"Your mud"</li>
     <li><i class="key-short"></i>"Steps still to cut"</li>
     <li><i class="key-over"></i>"Cut too deep"</li>
+    <li><i class="key-off-chart"></i>"Off the chart"</li>
     <li class="muted">"Low pitches are on the left."</li>
   </ul>
 }
@@ -76,7 +79,7 @@ view Curves(vowel: Vowel, losses: Losses) {
     role="img"
     aria-label="From low to high, the target cuts {in_words(vowel.losses)}. The lids cut {in_words(losses)}."
   >
-    for step in 0..=7 { <path class="rule" d="M 0 {loss_y(step)} H {chart_width}"/> }
+    for step in 0..=deepest_charted { <path class="rule" d="M 0 {loss_y(step)} H {chart_width}"/> }
     <path class="target-area" d={area_under(vowel.losses)}/>
     <path class="target" d={curve(vowel.losses)}/>
     <path class="attempt" d={curve(losses)}/>
@@ -84,7 +87,11 @@ view Curves(vowel: Vowel, losses: Losses) {
       wanted = vowel.losses[band]
       <g class.short={loss < wanted} class.over={loss > wanted}>
         <path class="gap" d="M {band_x(band)} {loss_y(wanted)} V {loss_y(loss)}"/>
-        <path class="dot" d="M {band_x(band)} {loss_y(loss)} h 0.01"/>
+        if loss > deepest_charted {
+          <path class="off-chart" d={arrowhead(band)}/>
+        } else {
+          <path class="dot" d="M {band_x(band)} {loss_y(loss)} h 0.01"/>
+        }
       </g>
     }
   </svg>

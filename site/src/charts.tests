@@ -1,5 +1,5 @@
-import test_tabs { css, open_tab }
-import ./reading { open_puzzle }
+import test_tabs { BrowserTab, css, open_tab }
+import ./reading { on_shelf, open_puzzle }
 
 with test_tabs
 
@@ -47,4 +47,53 @@ test "a press anywhere on a card plays its blurp" {
   tab.pointer_down()
   tab.pointer_up()
   expect tab.texts(css(".sounding b, .whose")) == ["ah", "The frog"]
+}
+
+fn stack_all_but_chalk() -> BrowserTab {
+  tab = open_tab("/?puzzle=12")
+  for title in ["Copper", "Cobalt", "Straw", "Plum", "Moss"] { tab.click("Stack {title}") }
+  tab
+}
+
+test "a band that's off the chart is marked at the chart's foot" {
+  tab = stack_all_but_chalk()
+
+  // The lids cut 0, 0, 1, 0, 11, 17, 12 and 7 steps from the second blurp, and 8 from one band of
+  // the fifth.
+  expect tab.count(css(".blurp:nth-child(2) .off-chart")) == 3
+  expect tab.count(css(".blurp:nth-child(2) g:last-child .dot")) == 1
+  expect tab.count(css(".blurp:nth-child(4) .off-chart")) == 0
+  expect tab.attribute(css(".blurp:nth-child(5) .off-chart"), "d") == "M 75 90 l -13 -12 h 26 Z"
+  expect tab.is_visible("Off the chart")
+}
+
+fn expect_numbers_apart(tab: BrowserTab) {
+  boxes = tab.bounding_boxes(css(".to-cut span"))
+  expect boxes.size == 8 * tab.count(css(".blurp"))
+  for i, box in boxes {
+    expect box.height >= 9.5
+    for next in boxes[i + 1..] {
+      expect (next.y - box.y).abs() > box.height - 0.5 or next.x - (box.x + box.width) >= 3.0
+    }
+  }
+}
+
+test "each number under a chart can be read apart from the others, at any width" {
+  set_time_limit(120s)
+  tab = stack_all_but_chalk()
+  expect tab.texts(css(".blurp:nth-child(2) span.over")) == ["-5", "-13", "-11", "-6"]
+  for width in [340, 390, 560, 720, 1000, 1280, 1920] {
+    tab.resize(width, 800)
+    expect_numbers_apart(tab)
+  }
+}
+
+test "so can those of a shorter word's wider charts" {
+  set_time_limit(120s)
+  tab = open_tab("/?puzzle={each("oo-ah.4.2.1", "oo-ah-ee.4.2.1", "10")}")
+  for title in on_shelf(tab) { tab.click("Stack {title}") }
+  for width in [390, 1280] {
+    tab.resize(width, 800)
+    expect_numbers_apart(tab)
+  }
 }

@@ -10,6 +10,9 @@ pub const chart_height = 90
 pub const strip_height = 80
 const step_height = 10
 
+// A deeper loss than this is off the bottom of a chart.
+pub const deepest_charted = 7
+
 pub const wheel_radius = 100.0
 const wheel_step = 8.0
 
@@ -31,6 +34,9 @@ pub fn curve(losses: Losses) -> Text {
 
   "{path} H {chart_width}"
 }
+
+// Points down at the foot of a band's column.
+pub fn arrowhead(band: Int) -> Text { "M {band_x(band)} {chart_height} l -13 -12 h 26 Z" }
 
 pub fn area_under(losses: Losses) -> Text { "{curve(losses)} V {chart_height} H 0 Z" }
 

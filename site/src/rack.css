@@ -50,7 +50,7 @@ h2 {
 .buttons { display: flex; gap: 3px; color: var(--foreground); }
 
 /* This keeps a button or a handle that gets the focus clear of the charts. */
-.rack :global(button) { scroll-margin-top: 280px; }
+.rack :global(button) { scroll-margin-top: calc(var(--chart-height) + 175px); }
 
 .toggle { width: 3.5rem; padding-inline: 0; }
 .on-shelf .toggle { box-shadow: inset 0 0 0 1px var(--primary); color: var(--primary-text); }
