@@ -133,7 +133,7 @@ test "both have keys, and Undo's is no move when there's nothing to undo" {
   expect on_pot(tab) == []
   for key in ["s", "1", "1"] { tab.press(key) }
   expect tab.texts(css(".victory .stars")) == ["★★★"]
-  tab.press("0")
+  tab.press("shift+r")
   expect on_pot(tab) == [] and tab.is_disabled("Undo")
 }
 

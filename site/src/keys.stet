@@ -14,7 +14,8 @@ fn commands_for(lid_count: Int) -> List<Command<Shortcut>> {
     Command { id: Shortcut.hear_target, label: "Hear the target", keys: "t" },
     Command { id: Shortcut.hear_mud, label: "Hear the mud", keys: "m" },
     Command { id: Shortcut.undo, label: "Undo", keys: "u" },
-    Command { id: Shortcut.start_again, label: "Start again", keys: "0" },
+    // This can't be undone, so a slip of one finger mustn't do it.
+    Command { id: Shortcut.start_again, label: "Start again", keys: "shift+r" },
   ]
 
   for id in 0..lid_count {

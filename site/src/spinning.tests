@@ -134,7 +134,7 @@ test "Undo or Start again in mid-drag lets go of the lid" {
   tab.point_at(rim, 200.0, 20.0)
   tab.pointer_down()
   tab.point_at(rim, 320.0, 20.0)
-  tab.press(each("u", "0"))
+  tab.press(each("u", "shift+r"))
   tab.point_at(rim, 440.0, 20.0)
   expect notches(tab, "copper")[0] == unturned and tab.is_disabled("Undo")
 }

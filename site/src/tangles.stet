@@ -7,7 +7,7 @@ import ./vowels { Vowel, Word }
 pub const fewest_tangled = 3
 pub const most_tangled = 4
 
-// This is read straight off the notches, with none of the code that it judges.
+// What fits is read straight off the notches, with none of the code that it judges.
 pub spec fn is_tangle(word: Word, lids: List<Lid>, solution: Setting) -> Bool {
   3 <= lids.size <= 4
     and solution.size == lids.size
