@@ -9,7 +9,11 @@ import ./victory { Victory }
 import ./voice
 
 pub view Bench() {
-  <div class="bench" class.roomy={play.game.positions.size <= 3} class.crowded={play.game.positions.size >= 5}>
+  <div
+    class="bench"
+    class.roomy={play.game.positions.size <= 3}
+    class.crowded={play.game.positions.size >= 5}
+  >
     if play.has_bad_link {
       <p class="alert warning" role="alert">
         "That link isn't one of the mud's puzzles, so here's a lesson."

@@ -123,7 +123,9 @@ pub fn Board.is_solved(self) -> Bool {
 
 // The mud answers every move but such a turn.
 pub fn Board.differs_only_by_turns_on_shelf(self, other: Board) -> Bool {
-  @order == other.order and @setting() == other.setting() and @on_pot().all(id => @positions[id] == other.positions[id])
+  @order == other.order
+    and @setting() == other.setting()
+    and @on_pot().all(id => @positions[id] == other.positions[id])
 }
 
 // Turns a lid clockwise, or the other way if `clicks` is negative.
