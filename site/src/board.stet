@@ -16,7 +16,7 @@ pub data Position { is_on_pot: Bool = false, clicks: Int = 0 }
 pub type Board {
   pub readonly puzzle: Puzzle,
   pub readonly positions: List<Position>,
-  order: List<Int>,
+  pub readonly order: List<Int>,
 }
   claim @positions.size == @puzzle.lids.size
   // No lid is ever lost or doubled.
@@ -31,6 +31,19 @@ pub fn Board.new(puzzle: Puzzle) -> Board {
     positions: List.filled(count, Position {}),
     order: List.filled_by(count, id => id),
   }
+}
+
+// A board whose lids stand as they're told, if that names each of them just once.
+pub fn Board.arranged(puzzle: Puzzle, positions: List<Position>, order: List<Int>) -> Board? {
+  claim (result is not none)
+    == (positions.size == puzzle.lids.size and is_permutation(order, range_list(0, positions.size)))
+  claim if result is some(board) {
+    board.puzzle == puzzle and board.positions == positions and board.order == order
+  }
+
+  if positions.size != puzzle.lids.size { return none }
+  if order.sorted() != List.filled_by(positions.size, id => id) { return none }
+  Board { puzzle, positions, order }
 }
 
 // The lids on the pot, from the top of the stack down.

@@ -1,0 +1,42 @@
+// A half-finished stack, as it's kept between visits to its puzzle.
+import json { Json }
+import ./board { Board, Position }
+import ./puzzle { Puzzle }
+
+// `turn` leaves out whole laps.
+pub data Place { is_on_pot: Bool, turn: Int }
+
+// `notches` says which lids this is a stack of, since a lesson may be given new ones.
+pub data Stack { notches: List<List<Int>>, places: List<Place>, order: List<Int> }
+
+pub Stack is Json { is_saved = true }
+
+pub fn stack_of(board: Board) -> Stack {
+  Stack { notches: notches_of(board.puzzle), places: places_on(board), order: board.order }
+}
+
+// The board that this stack was taken from, unless it's damaged or is another puzzle's.
+pub fn Stack.board_for(self, puzzle: Puzzle) -> Board? {
+  if @notches != notches_of(puzzle) { return none }
+  if not @places.all(place => 0 <= place.turn < puzzle.word.size) { return none }
+  positions = @places.map(place => Position { is_on_pot: place.is_on_pot, clicks: place.turn })
+  board = try Board.arranged(puzzle, positions, @order)
+  if is_half_finished(board) { board } else { none }
+}
+
+// A board that's solved, or stands as it was dealt, has nothing to keep.
+pub fn is_half_finished(board: Board) -> Bool {
+  dealt = Board(board.puzzle)
+  not board.is_solved() and (board.order != dealt.order or places_on(board) != places_on(dealt))
+}
+
+fn places_on(board: Board) -> List<Place> {
+  board.positions.map(position => Place {
+    is_on_pot: position.is_on_pot,
+    turn: position.clicks.floor_mod(board.puzzle.word.size),
+  })
+}
+
+fn notches_of(puzzle: Puzzle) -> List<List<Int>> {
+  puzzle.lids.map(lid => lid.sectors.flat_map(sector => sector.map(notch => Int(notch))))
+}
