@@ -1,4 +1,5 @@
 import test_tabs { BrowserTab, css, open_tab, wait }
+import ./reading { has_note }
 
 with test_tabs
 
@@ -88,4 +89,20 @@ test "at 1280 by 800, all six lids of lesson 12 show without scrolling, wherever
   expect_every_lid_in_sight(tab)
   while tab.is_enabled("Hint") { tab.click("Hint") }
   expect_every_lid_in_sight(tab)
+}
+
+test "they still show with the note on a stack that came back, and stay put when it goes" {
+  tab = open_tab("/?puzzle=12")
+  for label in ["Stack Copper", "Turn Copper right", "Stack Straw", "Turn Chalk left"] {
+    tab.click(label)
+  }
+
+  tab.reload()
+  expect_every_lid_in_sight(tab)
+  rows = tab.bounding_boxes(css(".sortable-row"))
+  note = tab.bounding_box(css(".as-left"))
+  expect has_note(tab)
+    and not tab.bounding_boxes(css(".charts, .sortable-row")).any(box => box.overlaps(note))
+  tab.click("Turn Plum left")
+  expect not has_note(tab) and tab.bounding_boxes(css(".sortable-row")) == rows
 }

@@ -1,16 +1,15 @@
 // A board, and how it stood before each of the moves that can still be taken back.
 import ./board { Board }
-import ./puzzle { Puzzle }
 
-pub type History { pub readonly board: Board, past: List<Board> = [] }
+pub type History { pub readonly board: Board, start: Board, past: List<Board> = [] }
   claim every earlier in @past { earlier.puzzle == @board.puzzle }
-  // Undoing every move leads back to the lids as they were dealt.
-  claim (@past.first() else @board) == Board(@board.puzzle)
+  // Undoing every move leads back to the start, which is the deal or the stack that came back.
+  claim (@past.first() else @board) == @start
 
-pub fn History.new(puzzle: Puzzle) -> History {
-  claim result.board == Board(puzzle) and not result.can_undo()
+pub fn History.new(start: Board) -> History {
+  claim result.board == start and result.start == start and not result.can_undo()
 
-  History { board: Board(puzzle) }
+  History { board: start, start }
 }
 
 pub fn History.can_undo(self) -> Bool { not @past.is_empty() }
@@ -18,7 +17,7 @@ pub fn History.can_undo(self) -> Bool { not @past.is_empty() }
 // Makes a move, which leaves the board as `next`.
 pub fn History.advance(edit self, next: Board) {
   require next.puzzle == @board.puzzle
-  claim @board == next and @past == old @past + [old @board]
+  claim @board == next and @start == old @start and @past == old @past + [old @board]
 
   @past.push(@board)
   @board = next
@@ -27,7 +26,7 @@ pub fn History.advance(edit self, next: Board) {
 // Carries on the last move, as a drag does. One that ends up where it began is no move after all.
 pub fn History.extend(edit self, next: Board) {
   require next.puzzle == @board.puzzle
-  claim @board == next
+  claim @board == next and @start == old @start
   claim if (old @past).last() is some(before) {
     old @past == if before == next { @past + [before] } else { @past }
   }
@@ -38,6 +37,7 @@ pub fn History.extend(edit self, next: Board) {
 }
 
 pub fn History.undo(edit self) {
+  claim @start == old @start
   claim if old @can_undo() { @past + [@board] == old @past } else { self == old self }
 
   @board = @past.pop() else return

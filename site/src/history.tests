@@ -1,16 +1,11 @@
 import random
 import test_tabs { BrowserTab, css, open_tab, wait }
 import ./listening { FakeSpeaker, played }
-import ./reading { notches, on_pot, on_shelf, open_puzzle, solve }
+import ./reading { layout, notches, on_pot, on_shelf, open_puzzle, solve }
 import ./speaker { Speaker }
 import ./synth
 
 with test_tabs, Speaker = FakeSpeaker {}
-
-// Both lists of lids in their order, and every digit on their rims.
-fn layout(tab: BrowserTab) -> (List<Text>, List<Text>, List<Text>) {
-  (on_pot(tab), on_shelf(tab), tab.texts(css(".rim .digits")))
-}
 
 fn saved_stars(tab: BrowserTab) -> List<Text> {
   tab.click("Lessons")

@@ -1,12 +1,15 @@
 // The puzzle that's being played, and the moves that the player can make.
 import router
 import storage
+import ./board { Board }
 import ./challenges { Challenge, read_code }
 import ./cutter { cut_puzzle }
 import ./history { History }
+import ./keeping
 import ./lessons { Lesson }
 import ./medals { Help, Medal, Progress }
 import ./spinning
+import ./stacks { is_half_finished }
 import ./voice
 import ./vowels
 
@@ -36,11 +39,14 @@ pub live has_no_tangle = @asks_for_tangle and @linked_tangle is none
 live wanted: Challenge = if @has_no_tangle { :lesson(@home) } else { @linked else :lesson(@home) }
 
 pub var challenge = @wanted
-var history = deal()
+var history = History(open())
 pub live game = @history.board
 pub live can_undo = @history.can_undo()
 var help = Help(@saved_curves.value)
 pub live shows_curves = @help.shows_curves
+
+// Whether these lids came back from an earlier visit, and haven't been moved since.
+pub var is_as_left = is_half_finished(@game)
 
 // The medal for this puzzle, which is settled when it's first solved.
 pub var earned: Medal? = none
@@ -57,7 +63,7 @@ task follow_address {
 
   if @wanted == @challenge { return }
   @challenge = @wanted
-  begin(deal())
+  begin(open())
   Window.scroll("html", 0, 0)
 }
 
@@ -68,20 +74,25 @@ task follow_curves {
   @help.note(:switch_curves(@saved_curves.value))
 }
 
-fn deal() -> History {
-  History(@linked_tangle else cut_puzzle(@wanted.recipe()) else panic("no fair puzzle was found"))
+fn open() -> Board {
+  puzzle = @linked_tangle else cut_puzzle(@wanted.recipe()) else panic("no fair puzzle was found")
+  keeping.recall(@wanted, puzzle) else Board(puzzle)
 }
 
-fn begin(dealt: History) {
+fn begin(start: Board) {
   voice.stop()
   spinning.let_all_go()
-  @history = dealt
+  @history = History(start)
+  @is_as_left = is_half_finished(start)
   @help = Help(@saved_curves.value)
   @earned = none
   @hinted_lid = none
 }
 
-pub fn start_again() { begin(History(@game.puzzle)) }
+pub fn start_again() {
+  begin(Board(@game.puzzle))
+  keeping.forget(@challenge)
+}
 
 pub fn turn(id: Int, clicks: Int, is_same_move: Bool = false) {
   var next = copy @game
@@ -130,7 +141,9 @@ pub fn undo() {
 
 fn note_move() {
   @hinted_lid = none
+  @is_as_left = false
   @help.note(:move)
+  keeping.keep(@challenge, @game)
   if not @is_solved or @earned is not none { return }
 
   medal = @help.medal()

@@ -1,4 +1,4 @@
-.rack { display: grid; grid-template-columns: minmax(0, 1fr); }
+.rack { position: relative; display: grid; grid-template-columns: minmax(0, 1fr); }
 
 h2 {
   margin: 0 0 4px;
@@ -7,6 +7,9 @@ h2 {
   text-transform: uppercase;
   color: var(--muted-foreground);
 }
+
+/* This lies beside the heading and takes no room, so that no lid jumps when it goes. */
+.as-left { position: absolute; top: -1px; right: 4px; margin: 0; font-size: 0.8rem; font-weight: 600; line-height: 1.1; color: var(--short); }
 
 /* An empty list keeps some height, so that a lid can be dropped in it. */
 .rack :global(ul) { grid-area: 2 / 1; min-height: 40px; gap: 4px; margin: 0; padding: 0; }

@@ -22,6 +22,9 @@ pub view Rack() {
 
   <section class="rack on-pot">
     <h2>"On the pot"</h2>
+    <p class="as-left" role="status">
+      if play.is_as_left { "This puzzle is as you left it." }
+    </p>
     <sortable.Column board={@sorting} index={pot_list} label="On the pot" by_handle_only>
       view row(id) { <LidRow id={id}/> }
     </sortable.Column>

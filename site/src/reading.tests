@@ -18,6 +18,13 @@ pub fn on_pot(tab: BrowserTab) -> List<Text> { tab.texts(css(".on-pot .lid b")) 
 
 pub fn on_shelf(tab: BrowserTab) -> List<Text> { tab.texts(css(".on-shelf .lid b")) }
 
+// Both lists of lids in their order, and every digit on their rims.
+pub fn layout(tab: BrowserTab) -> (List<Text>, List<Text>, List<Text>) {
+  (on_pot(tab), on_shelf(tab), tab.texts(css(".rim .digits")))
+}
+
+pub fn has_note(tab: BrowserTab) -> Bool { tab.is_visible("This puzzle is as you left it.") }
+
 pub fn verdicts(tab: BrowserTab) -> List<Text> { tab.texts(css(".verdict small")) }
 
 // The notches that a lid shows under each blurp.

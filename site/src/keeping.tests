@@ -1,0 +1,187 @@
+import test_tabs { BrowserTab, css, open_tab, role, wait }
+import ./listening { FakeSpeaker, played }
+import ./reading { has_note, layout, notches, on_pot, on_shelf, open_puzzle }
+import ./speaker { Speaker }
+
+with test_tabs, Speaker = FakeSpeaker {}
+
+const lesson_2_key = "stack/lesson/whee"
+
+fn choose_lesson(tab: BrowserTab, number: Int) {
+  tab.click("Lessons")
+  tab.click(css(".lessons a", showing: "Lesson {number} ·"))
+}
+
+test "a reload brings back each lid's place, order and turn, silently and with a note" {
+  tab = open_tab("/?puzzle=12")
+  for label in ["Stack Copper", "Turn Copper right", "Stack Straw", "Turn Chalk left"] {
+    tab.click(label)
+  }
+
+  wait(5s)
+  expect not has_note(tab) and played().size == 1
+  tab.reload()
+  wait(5s)
+  expect on_pot(tab) == ["Straw", "Copper"] and on_shelf(tab) == ["Cobalt", "Plum", "Moss", "Chalk"]
+  expect notches(tab, "chalk")[0] == "02000000"
+  expect tab.texts(css(".blurp:first-child .to-cut span")).join(" ") == "3 · · -3 -3 5 3 4"
+  expect has_note(tab) and played().size == 1 and tab.has_text(css(".tip"), "Two of these six")
+}
+
+test "each lesson keeps its own stack until it's solved" {
+  tab = open_tab("/?puzzle=2")
+  tab.click("Stack Copper")
+  choose_lesson(tab, 13)
+  expect on_pot(tab) == [] and not has_note(tab)
+  tab.click("Stack Straw")
+  tab.back()
+  wait(5s)
+  expect on_pot(tab) == ["Copper"] and has_note(tab) and played().is_empty()
+
+  for label in ["Turn Cobalt right", "Stack Cobalt"] { tab.click(label) }
+  expect tab.texts(css(".victory q")) == ["Whee!"]
+  tab.reload()
+  expect on_pot(tab) == [] and not has_note(tab)
+  choose_lesson(tab, 13)
+  expect on_pot(tab) == ["Straw"]
+}
+
+test "Undo goes back only to the stack that came back, and Start again forgets it" {
+  tab = open_tab("/?puzzle=13")
+  dealt = layout(tab)
+  for label in ["Stack Copper", "Stack Cobalt", "Undo"] { tab.click(label) }
+  tab.reload()
+  expect on_pot(tab) == ["Copper"] and tab.is_disabled("Undo") and has_note(tab)
+  tab.click("Stack Straw")
+  expect not has_note(tab)
+  tab.click("Undo")
+  expect on_pot(tab) == ["Copper"] and tab.is_disabled("Undo") and not has_note(tab)
+  tab.click("Start again")
+  expect layout(tab) == dealt
+  tab.reload()
+  expect layout(tab) == dealt and not has_note(tab)
+}
+
+test "the note outlasts whatever isn't a move, but not Start again" {
+  tab = open_puzzle()
+  tab.click("Stack Plum")
+  tab.reload()
+  for label in ["Hear the mud", "Compare blurp 1, oo", "Curves", "Sound"] { tab.click(label) }
+  tab.press("u")
+  expect has_note(tab) and tab.is_visible("Copy the link")
+  tab.click("Start again")
+  expect on_pot(tab) == [] and not has_note(tab)
+}
+
+test "lids that are back as they were dealt get no note" {
+  tab = open_tab("/?puzzle=2")
+  (first, second) = each(("Stack Cobalt", "Undo"), ("Turn Cobalt left", "Turn Cobalt left"))
+  for label in [first, second] { tab.click(label) }
+  tab.reload()
+  expect on_shelf(tab) == ["Copper", "Cobalt"] and not has_note(tab)
+}
+
+test "a puzzle that was solved and then spoiled is kept" {
+  tab = open_tab("/?puzzle=1")
+  for label in ["Stack Copper", "Turn Copper right", "Undo"] { tab.click(label) }
+  tab.reload()
+  expect on_pot(tab) == ["Copper"] and has_note(tab) and tab.count(css(".victory")) == 0
+}
+
+test "a lesson has one stack, whichever address opens it" {
+  first = open_tab("/")
+  first.click("Stack Copper")
+  first.close()
+  expect on_pot(open_tab(each("/", "/?puzzle=1", "/?puzzle=mud"))) == ["Copper"]
+}
+
+test "a restack and a drag that's cut short by the reload are kept too" {
+  tab = open_puzzle()
+  for label in ["Stack Plum", "Stack Copper"] { tab.click(label) }
+  tab.press_in("Move Copper", "space")
+  for key in ["down", "space"] { tab.press(key) }
+  tab.reload()
+  expect on_pot(tab) == ["Plum", "Copper"]
+  tab.point_at(css(".lid-copper .rim"), 200.0, 20.0)
+  tab.pointer_down()
+  for x in [320.0, 440.0] { tab.point_at(css(".lid-copper .rim"), x, 20.0) }
+  tab.reload()
+  expect notches(tab, "copper")[0] == "00032003"
+}
+
+test "two tabs never move each other's lids, and the last move or Start again is what's kept" {
+  (first, second) = (open_tab("/?puzzle=17"), open_tab("/?puzzle=17"))
+  first.click("Stack Copper")
+  second.click("Stack Plum")
+  expect on_pot(first) == ["Copper"] and on_pot(second) == ["Plum"]
+  first.reload()
+  expect on_pot(first) == ["Plum"]
+  first.click("Start again")
+  expect on_pot(second) == ["Plum"]
+  second.reload()
+  expect on_pot(second) == []
+}
+
+test "two tabs with different lessons keep both stacks" {
+  (first, second) = (open_tab("/?puzzle=16"), open_tab("/?puzzle=17"))
+  first.click("Stack Copper")
+  second.click("Stack Plum")
+  for tab in [first, second] { tab.reload() }
+  expect on_pot(first) == ["Copper"] and on_pot(second) == ["Plum"]
+}
+
+test "a damaged stack opens as it was dealt, and costs nothing else that's saved" {
+  set_time_limit(120s)
+  tab = open_tab("/?puzzle=1")
+  for label in ["Hint", "Curves", "Sound"] { tab.click(label) }
+  for (number, label) in [(12, "Stack Moss"), (13, "Stack Straw"), (3, "Stack Copper")] {
+    choose_lesson(tab, number)
+    tab.click(label)
+  }
+
+  choose_lesson(tab, 2)
+  dealt = layout(tab)
+  tab.click("Stack Cobalt")
+  good = tab.stored(:local, lesson_2_key) else panic("the stack should be kept")
+  for damaged in [
+    "mud",
+    "",
+    "null",
+    good[..good.size / 2],
+    `{"extra":` + "[".repeat(100_000),
+    tab.stored(:local, "stack/lesson/i_owe_you") else panic("six lids should be kept"),
+    tab.stored(:local, "stack/lesson/yeah") else panic("two other lids should be kept"),
+    good.replace(`"order":[1,0]`, `"order":[1,1]`),
+    good.replace(`"turn":0`, `"turn":9223372036854775807`),
+    good.replace("is_on_pot", "is_on_mud"),
+  ] {
+    tab.store(:local, lesson_2_key, damaged)
+    tab.reload()
+    expect layout(tab) == dealt and not has_note(tab)
+  }
+
+  tab.click("Stack Copper")
+  tab.reload()
+  expect on_pot(tab) == ["Copper"] and not tab.is_checked("Curves") and not tab.is_checked("Sound")
+  choose_lesson(tab, 13)
+  expect on_pot(tab) == ["Straw"]
+  tab.click("Lessons")
+  expect tab.texts(css(".lessons .result")) == ["★☆☆ Why?"]
+}
+
+test "with the storage full, play goes on, and a stack that's out of date doesn't come back" {
+  tab = open_tab("/?puzzle=13")
+  tab.click("Stack Straw")
+  choose_lesson(tab, 2)
+  tab.click("Stack Copper")
+  tab.set_storage_full(true)
+  tab.click("Turn Cobalt right")
+  expect tab.count(role(:alert)) == 0
+  tab.reload()
+  expect on_pot(tab) == [] and not has_note(tab)
+
+  for label in ["Stack Copper", "Turn Cobalt right", "Stack Cobalt"] { tab.click(label) }
+  expect tab.texts(css(".victory q")) == ["Whee!"]
+  choose_lesson(tab, 13)
+  expect on_pot(tab) == ["Straw"]
+}
