@@ -40,7 +40,7 @@ pub view Guide() {
     for medal in Medal.all { <li><Stars medal={medal}/>" {medal.title}"</li> }
   </ul>
   <p class="muted">
-    "For the third star, switch the curves off before your first move. Undo never wins a star back, but Start again earns them afresh."
+    "For the third star, switch the curves off before your first move. Neither Undo nor coming back to a stack wins a star back, but Start again earns them afresh."
   </p>
   <h3>"Keys"</h3>
   <shortcuts.Sheet commands={keys.commands}/>

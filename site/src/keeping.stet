@@ -1,10 +1,10 @@
 // Keeps half-finished stacks in the browser. Each has a key of its own, so that neither damage to
-// one nor another tab's move can cost another. They're read only as a puzzle opens, so no tab moves
-// another's lids.
+// one nor another tab's move can cost another. Lids are set from it only as a puzzle opens, so no
+// tab moves another's.
 import json
 import ./board { Board }
 import ./challenges { Challenge }
-import ./puzzle { Puzzle }
+import ./medals { Medal }
 import ./stacks { Stack, is_half_finished, stack_of }
 
 // A lesson goes by its name, as its medal does, so that lessons can be added or reordered.
@@ -15,17 +15,25 @@ fn key_for(challenge: Challenge) -> Text {
   }
 }
 
-pub fn recall(challenge: Challenge, puzzle: Puzzle) -> Board? {
-  text = try Storage.get(:local, key_for(challenge))
-  (try json.try_decode<Stack>(text)).board_for(puzzle)
+pub fn recall(challenge: Challenge) -> Stack? {
+  json.try_decode<Stack>(try Storage.get(:local, key_for(challenge)))
 }
 
-pub fn keep(challenge: Challenge, board: Board) {
+pub fn keep(challenge: Challenge, board: Board, medal: Medal) {
   is_kept = is_half_finished(board)
-    and Storage.set(:local, key_for(challenge), json.encode(stack_of(board)))
+    and Storage.set(:local, key_for(challenge), json.encode(stack_of(board, medal)))
 
   // An older stack would come back as if it were the one that was left.
   if not is_kept { forget(challenge) }
+}
+
+// Seeing the curves is no move, so the stack that's kept stays, even if it's another tab's.
+pub fn note_curves(challenge: Challenge) {
+  key = key_for(challenge)
+  text = Storage.get(:local, key) else return
+  stack = json.try_decode<Stack>(text) else return
+  if stack.medal != :by_ear { return }
+  _ = Storage.set_if_unchanged(:local, key, text, json.encode(Stack { ..stack, medal: :unaided }))
 }
 
 pub fn forget(challenge: Challenge) { _ = Storage.set(:local, key_for(challenge), none) }

@@ -13,7 +13,7 @@ pub Medal is Json
 
 pub fn Medal.stars(self) -> Int { Int(self) + 1 }
 
-// The help that's been had since a puzzle was opened. The page draws the curves only while
+// The help that's been had since a puzzle was dealt. The page draws the curves only while
 // `shows_curves` is true, so they can't be seen without this knowing.
 pub type Help {
   pub readonly shows_curves: Bool,
@@ -30,6 +30,19 @@ pub fn Help.new(shows_curves: Bool) -> Help {
   claim result.shows_curves == shows_curves and not result.has_moved and result.medal() == :by_ear
 
   Help { shows_curves }
+}
+
+// The help behind a stack that comes back, which could still have earned `medal` when it was left.
+pub fn Help.resumed(medal: Medal, shows_curves: Bool) -> Help {
+  claim result.shows_curves == shows_curves and result.has_moved
+  claim result.medal().stars() == min(medal.stars(), if shows_curves { 2 } else { 3 })
+
+  Help {
+    shows_curves,
+    has_moved: true,
+    had_hint: medal == :hinted,
+    had_curves: shows_curves or medal == :unaided,
+  }
 }
 
 pub fn Help.note(edit self, deed: Deed) {

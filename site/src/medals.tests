@@ -1,6 +1,6 @@
 import test_tabs { BrowserTab, css, open_blank_tab, open_tab, wait }
 import ./listening { FakeSpeaker }
-import ./reading { on_pot, open_puzzle, solve, verdicts }
+import ./reading { has_note, on_pot, open_puzzle, solve, verdicts }
 import ./speaker { Speaker }
 
 with test_tabs, Speaker = FakeSpeaker {}
@@ -100,8 +100,8 @@ test "the stars, shown and saved, go by the help that was seen from the first mo
       :start_again => tab.click("Start again")
     }
 
-    has_moved =
-      step is :turn | :toggle | :hint or (has_moved and step is not :reload | :start_again)
+    is_afresh = step == :start_again or (step == :reload and not has_note(tab))
+    has_moved = step is :turn | :toggle | :hint or (has_moved and not is_afresh)
     had_hint = step == :hint or (has_moved and had_hint)
     saw_curves = has_moved and (saw_curves or tab.count(css(".blurp svg")) > 0)
     if tab.count(css(".victory")) > 0 { break }
@@ -135,6 +135,66 @@ test "a hint finishes whichever right answer the player is one lid from" {
   for title in ["Copper", "Cobalt", "Moss"] { tab.click("Stack {title}") }
   tab.click("Hint")
   expect tab.texts(css(".victory q")) == ["Yo-yo"]
+}
+
+test "a hint comes back with its stack, until Start again" {
+  tab = open_tab("/?puzzle=2")
+  for label in ["Curves", "Hint"] { tab.click(label) }
+  if each(true, false) {
+    tab.reload()
+  } else {
+    for label in ["Lessons", first_lesson] { tab.click(label) }
+    tab.back()
+  }
+
+  for label in ["Turn Cobalt right", "Stack Cobalt"] { tab.click(label) }
+  expect award_shown(tab) == ["★☆☆ Solved with a hint"]
+  for label in ["Start again", "Stack Copper"] { tab.click(label) }
+  tab.reload()
+  for label in ["Turn Cobalt right", "Stack Cobalt"] { tab.click(label) }
+  expect award_shown(tab) == ["★★★ Solved with no hints or curves"]
+}
+
+test "a peek at the curves after the last move comes back with the stack" {
+  tab = open_tab("/?puzzle=1")
+  for label in ["Curves", "Stack Copper", "Curves", "Curves"] { tab.click(label) }
+  tab.reload()
+  tab.click("Turn Copper right")
+  expect award_shown(tab) == ["★★☆ Solved with no hints"]
+}
+
+test "curves in another puzzle cost a kept stack a star only if they're still on when it comes back" {
+  (are_left_on, stars) = each((false, "★★★"), (true, "★★☆"))
+  tab = open_puzzle()
+  for label in ["Curves", "Lessons", first_lesson, "Stack Copper"] { tab.click(label) }
+  tab.back()
+  tab.click("Curves")
+  if not are_left_on { tab.click("Curves") }
+  tab.forward()
+  if are_left_on { tab.click("Curves") }
+  tab.reload()
+  tab.click("Turn Copper right")
+  expect tab.texts(css(".victory .stars")) == [stars]
+}
+
+test "the curves' switch doesn't change which tab's stack is kept, or give it the other's hint" {
+  (tab, other) = (open_tab("/?puzzle=2"), open_tab("/?puzzle=2"))
+  for label in ["Curves", "Hint"] { tab.click(label) }
+  other.click("Stack Cobalt")
+  other.close()
+  for label in ["Curves", "Curves"] { tab.click(label) }
+  tab.reload()
+  expect on_pot(tab) == ["Cobalt"]
+  for label in ["Turn Cobalt right", "Stack Copper"] { tab.click(label) }
+  expect award_shown(tab) == ["★★☆ Solved with no hints"]
+}
+
+test "a puzzle that opens as it was dealt earns its stars afresh" {
+  tab = open_tab("/?puzzle=2")
+  for label in ["Hint", "Undo", "Curves"] { tab.click(label) }
+  tab.reload()
+  for label in ["Stack Copper", "Turn Cobalt right", "Stack Cobalt"] { tab.click(label) }
+  expect award_shown(tab) == ["★★★ Solved with no hints or curves"]
 }
 
 test "a hint in one puzzle isn't held against the next" {

@@ -1,15 +1,14 @@
 // The puzzle that's being played, and the moves that the player can make.
 import router
 import storage
-import ./board { Board }
 import ./challenges { Challenge, read_code }
 import ./cutter { cut_puzzle }
 import ./history { History }
 import ./keeping
 import ./lessons { Lesson }
-import ./medals { Help, Medal, Progress }
+import ./medals { Medal, Progress }
 import ./spinning
-import ./stacks { is_half_finished }
+import ./stacks { Start, is_half_finished, start_from }
 import ./voice
 import ./vowels
 
@@ -39,10 +38,13 @@ pub live has_no_tangle = @asks_for_tangle and @linked_tangle is none
 live wanted: Challenge = if @has_no_tangle { :lesson(@home) } else { @linked else :lesson(@home) }
 
 pub var challenge = @wanted
-var history = History(open())
+
+// The history and the help get their first values from this one reading of what was kept.
+var first_start = open()
+var history = History(@first_start.board)
 pub live game = @history.board
 pub live can_undo = @history.can_undo()
-var help = Help(@saved_curves.value)
+var help = @first_start.help
 pub live shows_curves = @help.shows_curves
 
 // Whether these lids came back from an earlier visit, and haven't been moved since.
@@ -74,23 +76,31 @@ task follow_curves {
   @help.note(:switch_curves(@saved_curves.value))
 }
 
-fn open() -> Board {
-  puzzle = @linked_tangle else cut_puzzle(@wanted.recipe()) else panic("no fair puzzle was found")
-  keeping.recall(@wanted, puzzle) else Board(puzzle)
+// Curves can cost a star between moves, or as a stack comes back.
+task keep_cost_of_curves {
+  run while @shows_curves
+  restart on @challenge
+
+  keeping.note_curves(@challenge)
 }
 
-fn begin(start: Board) {
+fn open() -> Start {
+  puzzle = @linked_tangle else cut_puzzle(@wanted.recipe()) else panic("no fair puzzle was found")
+  start_from(keeping.recall(@wanted), puzzle, @saved_curves.value)
+}
+
+fn begin(start: Start) {
   voice.stop()
   spinning.let_all_go()
-  @history = History(start)
-  @is_as_left = is_half_finished(start)
-  @help = Help(@saved_curves.value)
+  @history = History(start.board)
+  @is_as_left = is_half_finished(start.board)
+  @help = start.help
   @earned = none
   @hinted_lid = none
 }
 
 pub fn start_again() {
-  begin(Board(@game.puzzle))
+  begin(start_from(none, @game.puzzle, @saved_curves.value))
   keeping.forget(@challenge)
 }
 
@@ -143,7 +153,7 @@ fn note_move() {
   @hinted_lid = none
   @is_as_left = false
   @help.note(:move)
-  keeping.keep(@challenge, @game)
+  keeping.keep(@challenge, @game, @help.medal())
   if not @is_solved or @earned is not none { return }
 
   medal = @help.medal()

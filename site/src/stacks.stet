@@ -1,22 +1,35 @@
 // A half-finished stack, as it's kept between visits to its puzzle.
 import json { Json }
 import ./board { Board, Position }
+import ./medals { Help, Medal }
 import ./puzzle { Puzzle }
 
 // `turn` leaves out whole laps.
 pub data Place { is_on_pot: Bool, turn: Int }
 
-// `notches` says which lids this is a stack of, since a lesson may be given new ones.
-pub data Stack { notches: List<List<Int>>, places: List<Place>, order: List<Int> }
+// `notches` says which lids this is a stack of, since a lesson may be given new ones. `medal` is
+// the best that it can still earn, so that a reload wins no star back.
+pub data Stack { notches: List<List<Int>>, places: List<Place>, order: List<Int>, medal: Medal }
 
 pub Stack is Json { is_saved = true }
 
-pub fn stack_of(board: Board) -> Stack {
-  Stack { notches: notches_of(board.puzzle), places: places_on(board), order: board.order }
+// How a puzzle stands before the first move of a visit.
+pub data Start { board: Board, help: Help }
+
+pub fn start_from(kept: Stack?, puzzle: Puzzle, shows_curves: Bool) -> Start {
+  if kept is some(stack) and stack.board_for(puzzle) is some(board) {
+    Start { board, help: Help.resumed(stack.medal, shows_curves) }
+  } else {
+    Start { board: Board(puzzle), help: Help(shows_curves) }
+  }
+}
+
+pub fn stack_of(board: Board, medal: Medal) -> Stack {
+  Stack { notches: notches_of(board.puzzle), places: places_on(board), order: board.order, medal }
 }
 
 // The board that this stack was taken from, unless it's damaged or is another puzzle's.
-pub fn Stack.board_for(self, puzzle: Puzzle) -> Board? {
+fn Stack.board_for(self, puzzle: Puzzle) -> Board? {
   if @notches != notches_of(puzzle) { return none }
   if not @places.all(place => 0 <= place.turn < puzzle.word.size) { return none }
   positions = @places.map(place => Position { is_on_pot: place.is_on_pot, clicks: place.turn })

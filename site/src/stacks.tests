@@ -30,7 +30,7 @@ fn looks(board: Board) -> (List<Int>, List<Int>, List<lids.Sector>) {
 
 test "a stack reads back looking as it did, unless it was solved or as dealt" (steps: List<Step>) {
   board = board_after(steps)
-  back = json.decode<Stack>(json.encode(stack_of(board))).board_for(board.puzzle)
+  back = json.decode<Stack>(json.encode(stack_of(board, :by_ear))).board_for(board.puzzle)
   if board.is_solved() or looks(board) == looks(board_after([])) {
     expect back is none
   } else {
@@ -45,12 +45,12 @@ test "a whole lap, or stacking and lifting the first lid, leaves the lids as the
 }
 
 test "a stack doesn't suit other lids, even if there are as many" {
-  stack = stack_of(board_after([:toggle(3)]))
+  stack = stack_of(board_after([:toggle(3)]), :by_ear)
   expect stack.board_for(puzzle_from(7)) is not none and stack.board_for(puzzle_from(8)) is none
 }
 
 test "a stack that loses, doubles or invents a lid is refused" {
-  stack = stack_of(board_after([:toggle(3)]))
+  stack = stack_of(board_after([:toggle(3)]), :by_ear)
   orders: List<List<Int>> = [
     [],
     [3, 0, 1],
@@ -68,7 +68,7 @@ test "a stack that loses, doubles or invents a lid is refused" {
 }
 
 test "so is one with a turn that a lid doesn't have" {
-  var stack = stack_of(board_after([:toggle(3)]))
+  var stack = stack_of(board_after([:toggle(3)]), :by_ear)
   stack.places[0].turn = each(-1, 3, Int.max_value())
   expect stack.board_for(puzzle_from(7)) is none
 }
