@@ -5,13 +5,18 @@ import json
 import ./board { Board }
 import ./challenges { Challenge }
 import ./medals { Medal }
-import ./stacks { Stack, is_half_finished, stack_of }
+import ./stacks { Stack, is_half_finished, latest_after, stack_of }
+
+const made_up_prefix = "stack/made-up/"
+
+// This lists the keys of the made-up puzzles' stacks, from the one that was last moved in.
+const latest_key = "stack/latest"
 
 // A lesson goes by its name, as its medal does, so that lessons can be added or reordered.
 fn key_for(challenge: Challenge) -> Text {
   match challenge {
     :lesson(lesson) => "stack/lesson/{lesson.name}"
-    :custom(_) => "stack/made-up/{challenge.code()}"
+    :custom(_) => "{made_up_prefix}{challenge.code()}"
   }
 }
 
@@ -24,7 +29,19 @@ pub fn keep(challenge: Challenge, board: Board, medal: Medal) {
     and Storage.set(:local, key_for(challenge), json.encode(stack_of(board, medal)))
 
   // An older stack would come back as if it were the one that was left.
-  if not is_kept { forget(challenge) }
+  if not is_kept { return forget(challenge) }
+  if challenge is :custom(_) { put_among_latest(key_for(challenge)) }
+}
+
+fn put_among_latest(moved: Str) {
+  kept = Storage.keys(:local).filter(key => key.starts_with(made_up_prefix))
+  before = json.try_decode<List<Text>>(Storage.get(:local, latest_key) else "") else []
+  latest = latest_after(moved, before, kept)
+  for key in kept {
+    if not latest.has(key) { _ = Storage.set(:local, key, none) }
+  }
+
+  _ = Storage.set(:local, latest_key, json.encode(latest))
 }
 
 // Seeing the curves is no move, so the stack that's kept stays, even if it's another tab's.

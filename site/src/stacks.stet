@@ -4,6 +4,8 @@ import ./board { Board, Position }
 import ./medals { Help, Medal }
 import ./puzzle { Puzzle }
 
+pub const most_made_up = 10
+
 // `turn` leaves out whole laps.
 pub data Place { is_on_pot: Bool, turn: Int }
 
@@ -41,6 +43,17 @@ fn Stack.board_for(self, puzzle: Puzzle) -> Board? {
 pub fn is_half_finished(board: Board) -> Bool {
   dealt = Board(board.puzzle)
   not board.is_solved() and (board.order != dealt.order or places_on(board) != places_on(dealt))
+}
+
+// Which of the made-up puzzles that have stacks go on keeping them after a move in one, latest
+// first. `latest` is the answer from the last move, which may be damaged or out of date. So it only
+// puts the others in order, and any that it leaves out come last.
+pub fn latest_after(moved: Str, latest: [Text], kept: [Text]) -> List<Text> {
+  var others = kept.filter(key => key != moved)
+  others.sort_by(key => latest.find(key) else latest.size)
+  others.truncate(most_made_up - 1)
+  others.insert(0, moved)
+  others
 }
 
 fn places_on(board: Board) -> List<Place> {
