@@ -15,6 +15,7 @@
   /* The lids' controls take this much room, to the left of the columns for the blurps. */
   --gutter: 216px;
   --dial-size: 56px;
+  --blurp-margin: 4px;
   --chart-height: clamp(80px, 15vh, 170px);
 }
 
@@ -29,7 +30,7 @@ body, .app { background: var(--night); }
 /* The charts and every lid share these columns, so that a band can be added up by looking down. */
 .ledger { display: grid; grid-template-columns: var(--gutter) minmax(0, 1fr); }
 .blurps { display: grid; grid-auto-flow: column; grid-auto-columns: minmax(0, 1fr); }
-.blurps > * { margin-inline: 4px; }
+.blurps > * { margin-inline: var(--blurp-margin); }
 
 .digits {
   display: grid;
@@ -41,9 +42,8 @@ body, .app { background: var(--night); }
 }
 
 @media (width < 700px) {
-  :root { --dial-size: 44px; --chart-height: 80px; }
+  :root { --dial-size: 44px; --chart-height: 80px; --blurp-margin: 2px; }
   .ledger { grid-template-columns: minmax(0, 1fr); gap: 6px; }
-  .blurps > * { margin-inline: 2px; }
 }
 
 @media (prefers-reduced-motion: reduce) {

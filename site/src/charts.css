@@ -67,19 +67,46 @@ g, .to-cut { color: var(--target); }
 .dot { stroke: currentColor; stroke-width: 7; stroke-linecap: round; }
 .off-chart { fill: currentColor; stroke: var(--well); stroke-width: 1; }
 
-/* A number such as -13 is wider than a narrow chart's column, so neighbors go on different lines. */
 .to-cut { font-size: min(0.8rem, 6cqw); }
 
+/* A number such as -13 is wider than a narrow chart's column, so neighbors may have to go on
+   different lines. There's always room for those, so that the lids' rows don't jump. */
 @container (width < 180px) {
-  .to-cut { font-size: min(0.8rem, 12cqw); line-height: 1.1; padding-top: 3px; align-items: start; }
-  .to-cut span:nth-child(even) { margin-top: 1lh; }
+  .to-cut {
+    /* Numbers are kept 3px apart, but single digits always share a line, as they do on a rim. */
+    --room: max(12.5cqw - 3px, 1ch);
+    --over-one-line: max(var(--next-door) - var(--room), var(--next-chart) - var(--room) - 2 * var(--blurp-margin));
+    --over-two-lines: calc(var(--next-but-one) - var(--room) - 12.5cqw);
+
+    /* Each of these is a whole line if the numbers are over by any amount, and otherwise nothing. */
+    --second-line: clamp(0px, var(--over-one-line) * 10000, 1lh);
+    --third-line: 0px;
+
+    box-sizing: content-box;
+    height: 2lh;
+    padding-top: 3px;
+    align-items: start;
+    font-size: min(0.8rem, 11cqw);
+    line-height: 1.1;
+  }
+
+  .to-cut span {
+    --of-two: 0;
+    --of-three: 0;
+    margin-top: calc(var(--of-two) * (var(--second-line) - var(--third-line)) + var(--of-three) * var(--third-line));
+  }
+
+  .to-cut span:nth-child(even) { --of-two: 1; }
+  .to-cut span:nth-child(3n + 2) { --of-three: 1; }
+  .to-cut span:nth-child(3n) { --of-three: 2; }
 }
 
 @container (width < 95px) {
-  .to-cut { font-size: min(0.8rem, 15cqw); }
-  .to-cut span:nth-child(3n + 1) { margin-top: 0; }
-  .to-cut span:nth-child(3n + 2) { margin-top: 1lh; }
-  .to-cut span:nth-child(3n) { margin-top: 2lh; }
+  .to-cut {
+    --third-line: clamp(0px, var(--over-two-lines) * 10000, 1lh);
+    height: 3lh;
+    font-size: min(0.8rem, 14.5cqw);
+  }
 }
 
 .legend {

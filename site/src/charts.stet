@@ -1,5 +1,5 @@
 // A chart for each blurp, with what the mud says drawn over what it should say.
-import ./bands { Losses }
+import ./bands { Losses, band_count }
 import ./hearing { hear, steps_between }
 import ./outlines {
   area_under, arrowhead, band_x, chart_height, chart_width, curve, deepest_charted, loss_y,
@@ -46,7 +46,9 @@ view Blurp(blurp: Int, vowel: Vowel, losses: Losses) {
 
   <figure class="blurp" class.matched={@steps_off == 0} class.sounding={@is_sounding}>
     <figcaption><b>{vowel.name}</b> <small>"as in {vowel.as_in}"</small></figcaption>
-    if play.shows_curves { <Curves vowel={vowel} losses={losses}/> }
+    if play.shows_curves {
+      <Curves vowel={vowel} losses={losses}/> <ToCut blurp={blurp}/>
+    }
     <p class="verdict">
       <q>{hear(losses).caption()}</q>
       if @steps_off == 0 {
@@ -95,14 +97,54 @@ view Curves(vowel: Vowel, losses: Losses) {
       </g>
     }
   </svg>
-  <div class="digits to-cut" aria-hidden="true">
-    for band, loss in losses key band {
-      left = vowel.losses[band] - loss
+}
+
+// The style sheet knows how wide a column is, so it's told what room the numbers need, and puts
+// them on as few lines as it can.
+view ToCut(blurp: Int) {
+  live steps = steps_to_cut(blurp)
+  live edge = if blurp + 1 < play.word.size {
+    @steps[band_count - 1..] + steps_to_cut(blurp + 1)[..1]
+  } else {
+    []
+  }
+
+  <div
+    class="digits to-cut"
+    aria-hidden="true"
+    style.--next-door="{room_needed(@steps, 1)}ch"
+    style.--next-but-one="{room_needed(@steps, 2)}ch"
+    style.--next-chart="{room_needed(@edge, 1)}ch"
+  >
+    for band, left in @steps key band {
       <span class.short={left > 0} class.over={left < 0}>
         if left == 0 { "·" } else { "{left}" }
       </span>
     }
   </div>
+}
+
+fn steps_to_cut(blurp: Int) -> List<Int> {
+  List.filled_by(band_count, band => play.word[blurp].losses[band] - play.attempt[blurp][band])
+}
+
+// How far apart the middles of any two numbers that are `apart` columns apart must be for them not
+// to touch, in digits' widths.
+fn room_needed(steps: [Int], apart: Int) -> F64 {
+  var room = 0.0
+  for band in apart..steps.size {
+    room = max(room, (width_of(steps[band - apart]) + width_of(steps[band])) / 2.0)
+  }
+
+  room
+}
+
+// A dot is about half as wide as a digit, and a minus sign a little more.
+table width_of(steps: Int) -> F64 {
+  0       => 0.5
+  1..=9   => 1.0
+  -9..=-1 => 1.6
+  else    => 2.6
 }
 
 fn in_words(losses: Losses) -> Text { losses.map(loss => "{loss}").join(", ") }

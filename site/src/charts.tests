@@ -1,4 +1,5 @@
-import test_tabs { BrowserTab, css, open_tab }
+import random
+import test_tabs { BoundingBox, BrowserTab, css, open_tab }
 import ./reading { on_shelf, open_puzzle }
 
 with test_tabs
@@ -95,5 +96,77 @@ test "so can those of a shorter word's wider charts" {
   for width in [390, 1280] {
     tab.resize(width, 800)
     expect_numbers_apart(tab)
+  }
+}
+
+fn lines_in(boxes: [BoundingBox]) -> Int { Set.of(boxes.map(box => box.y.round().to_int())).size }
+
+// How many lines each chart's numbers are on.
+fn lines_used(tab: BrowserTab) -> List<Int> {
+  boxes = tab.bounding_boxes(css(".to-cut span"))
+  List.filled_by(boxes.size / 8, i => lines_in(boxes[i * 8..i * 8 + 8]))
+}
+
+test "a bare pot's numbers are on one line, at any width" {
+  set_time_limit(120s)
+  tab = open_tab("/?puzzle={each(17, 12)}")
+  for width in [340, 390, 720, 1000, 1280] {
+    tab.resize(width, 800)
+    expect lines_used(tab).max() == 1
+  }
+}
+
+test "only a chart whose numbers would run together has more lines" {
+  tab = stack_all_but_chalk()
+  expect lines_used(tab) == [2, 2, 2, 1, 1]
+  tab.resize(390, 800)
+  expect lines_used(tab) == [2, 2, 2, 2, 2]
+
+  // The second chart now ends in -13, -11 and -10.
+  height = tab.bounding_box(css(".charts")).height
+  for label in ["Turn Chalk right", "Stack Chalk"] { tab.click(label) }
+  expect lines_used(tab) == [2, 3, 2, 2, 2] and tab.bounding_box(css(".charts")).height == height
+  expect_numbers_apart(tab)
+}
+
+test "a chart's last number doesn't run into the next chart's first" {
+  tab = open_tab("/?puzzle=ah-aa-oo-ah.4.2.10")
+  tab.resize(390, 800)
+  for label in ["Turn Cobalt left", "Turn Plum left", "Turn Plum left", "Turn Chalk right"] {
+    tab.click(label)
+  }
+
+  for title in ["Cobalt", "Plum", "Chalk"] { tab.click("Stack {title}") }
+  expect tab.texts(css(".to-cut span"))[8..17].join(" ") == "3 2 · 3 · -3 · -8 -10"
+  expect_numbers_apart(tab)
+}
+
+// The least gap that a chart's numbers would have on this many lines, going by their real sizes.
+fn gap_on(line_count: Int, boxes: [BoundingBox]) -> F64 {
+  var least = 100.0
+  for i in line_count..boxes.size {
+    before = boxes[i - line_count]
+    least = min(least, boxes[i].x - before.x - before.width)
+  }
+
+  least
+}
+
+// A number's width is judged from its digits, which can be up to a pixel too much.
+test "in random play, the numbers stay apart on no more lines than they need, and no row jumps" {
+  set_time_limit(120s)
+  width = each(390, 560, 1000, 1280)
+  tab = open_tab("/?puzzle=12")
+  tab.resize(width, 800)
+  height = tab.bounding_box(css(".charts")).height
+  var rng = random.new(width)
+  for move in 0..24 {
+    if move % 3 == 0 { tab.press("s") }
+    tab.press("{1 + if move % 3 == 0 { move / 3 % 6 } else { rng.below(6) }}")
+    expect_numbers_apart(tab)
+    expect tab.bounding_box(css(".charts")).height == height
+    for boxes in tab.bounding_boxes(css(".to-cut span")).chunks(8) {
+      expect lines_in(boxes) == 1 or gap_on(lines_in(boxes) - 1, boxes) < 4.0
+    }
   }
 }
