@@ -25,6 +25,13 @@ pub fn recall(challenge: Challenge) -> Stack? {
 }
 
 pub fn keep(challenge: Challenge, board: Board, medal: Medal) {
+  // Whatever has been saved, a move can't touch the stars, the switches or another lesson's stack.
+  claim before Storage.set(_, key, value) {
+    key == key_for(challenge)
+      or key == "stack/latest"
+      or (key.starts_with("stack/made-up/") and value is none)
+  }
+
   is_kept = is_half_finished(board)
     and Storage.set(:local, key_for(challenge), json.encode(stack_of(board, medal)))
 

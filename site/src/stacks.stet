@@ -1,6 +1,7 @@
 // A half-finished stack, as it's kept between visits to its puzzle.
 import json { Json }
 import ./board { Board, Position }
+import ./lids { Sector }
 import ./medals { Help, Medal }
 import ./puzzle { Puzzle }
 
@@ -11,7 +12,7 @@ pub data Place { is_on_pot: Bool, turn: Int }
 
 // `notches` says which lids this is a stack of, since a lesson may be given new ones. `medal` is
 // the best that it can still earn, so that a reload wins no star back.
-pub data Stack { notches: List<List<Int>>, places: List<Place>, order: List<Int>, medal: Medal }
+pub data Stack { notches: List<List<Sector>>, places: List<Place>, order: List<Int>, medal: Medal }
 
 pub Stack is Json { is_saved = true }
 
@@ -19,6 +20,13 @@ pub Stack is Json { is_saved = true }
 pub data Start { board: Board, help: Help }
 
 pub fn start_from(kept: Stack?, puzzle: Puzzle, shows_curves: Bool) -> Start {
+  claim result.board.puzzle == puzzle and result.help.shows_curves == shows_curves
+
+  // However damaged it was, what was kept can't hand out a solved puzzle or a lid with a wild turn.
+  claim result == Start { board: Board(puzzle), help: Help(shows_curves) }
+    or not result.board.is_solved()
+  claim every position in result.board.positions { 0 <= position.clicks < puzzle.word.size }
+
   if kept is some(stack) and stack.board_for(puzzle) is some(board) {
     Start { board, help: Help.resumed(stack.medal, shows_curves) }
   } else {
@@ -30,17 +38,72 @@ pub fn stack_of(board: Board, medal: Medal) -> Stack {
   Stack { notches: notches_of(board.puzzle), places: places_on(board), order: board.order, medal }
 }
 
+pub proof fn comes_back_as_it_was_left(left: Board, help: Help, shows_curves: Bool) {
+  require is_half_finished(left)
+
+  spec kept = json.try_decode<Stack>(json.encode(stack_of(left, help.medal())))
+  spec start = start_from(kept, left.puzzle, shows_curves)
+  claim stand_alike(start.board, left)
+
+  // Leaving and coming back wins no star, and costs one only if the curves then show.
+  claim start.help.medal().stars() == min(help.medal().stars(), if shows_curves { 2 } else { 3 })
+
+  prove kept == stack_of(left, help.medal())
+  proof suits_its_own_puzzle(left, help.medal())
+}
+
+proof fn suits_its_own_puzzle(left: Board, medal: Medal) {
+  require is_half_finished(left)
+  claim stack_of(left, medal).board_for(left.puzzle) is some(back) and stand_alike(back, left)
+
+  spec stack = stack_of(left, medal)
+  prove stack.places.all(place => 0 <= place.turn < left.puzzle.word.size)
+  spec arranged = Board.arranged(left.puzzle, stack.positions(), left.order)
+  prove arranged is some(back) and stand_alike(back, left)
+  if arranged is some(back) {
+    prove back.attempt() == left.attempt()
+    prove is_half_finished(back)
+  }
+}
+
+pub proof fn never_comes_back_to_other_lids(
+  left: Board,
+  medal: Medal,
+  other: Puzzle,
+  shows_curves: Bool,
+) {
+  require left.puzzle.lids.size != other.lids.size
+    or any id, lid in other.lids { lid.sectors != left.puzzle.lids[id].sectors }
+  claim start_from(stack_of(left, medal), other, shows_curves).board == Board(other)
+}
+
+// The same lids are on the pot and on the shelf, in the same order, each turned the same way.
+spec fn stand_alike(first: Board, second: Board) -> Bool {
+  first.puzzle == second.puzzle
+    and first.order == second.order
+    and every id, position in first.positions {
+      position.is_on_pot == second.positions[id].is_on_pot
+        and position.clicks.floor_mod(first.puzzle.word.size)
+          == second.positions[id].clicks.floor_mod(first.puzzle.word.size)
+    }
+}
+
 // The board that this stack was taken from, unless it's damaged or is another puzzle's.
 fn Stack.board_for(self, puzzle: Puzzle) -> Board? {
   if @notches != notches_of(puzzle) { return none }
   if not @places.all(place => 0 <= place.turn < puzzle.word.size) { return none }
-  positions = @places.map(place => Position { is_on_pot: place.is_on_pot, clicks: place.turn })
-  board = try Board.arranged(puzzle, positions, @order)
+  board = try Board.arranged(puzzle, @positions(), @order)
   if is_half_finished(board) { board } else { none }
+}
+
+fn Stack.positions(self) -> List<Position> {
+  @places.map(place => Position { is_on_pot: place.is_on_pot, clicks: place.turn })
 }
 
 // A board that's solved, or stands as it was dealt, has nothing to keep.
 pub fn is_half_finished(board: Board) -> Bool {
+  claim result == not (board.is_solved() or stand_alike(board, Board(board.puzzle)))
+
   dealt = Board(board.puzzle)
   not board.is_solved() and (board.order != dealt.order or places_on(board) != places_on(dealt))
 }
@@ -49,6 +112,18 @@ pub fn is_half_finished(board: Board) -> Bool {
 // first. `latest` is the answer from the last move, which may be damaged or out of date. So it only
 // puts the others in order, and any that it leaves out come last.
 pub fn latest_after(moved: Str, latest: [Text], kept: [Text]) -> List<Text> {
+  claim result.first() == moved and every key in result { key == moved or kept.has(key) }
+
+  // Whatever `latest` says, no stack is dropped until there are too many.
+  claim result.size == min(10, 1 + kept.count(key => key != moved))
+
+  // One is dropped only for those that are listed ahead of it.
+  claim every place, listed in latest {
+    if kept.has(listed) and not result.has(listed) {
+      every key in result { key == moved or latest[..place].has(key) }
+    }
+  }
+
   var others = kept.filter(key => key != moved)
   others.sort_by(key => latest.find(key) else latest.size)
   others.truncate(most_made_up - 1)
@@ -63,6 +138,4 @@ fn places_on(board: Board) -> List<Place> {
   })
 }
 
-fn notches_of(puzzle: Puzzle) -> List<List<Int>> {
-  puzzle.lids.map(lid => lid.sectors.flat_map(sector => sector.map(notch => Int(notch))))
-}
+fn notches_of(puzzle: Puzzle) -> List<List<Sector>> { puzzle.lids.map(lid => lid.sectors) }

@@ -1,5 +1,4 @@
 import ./cutter { Recipe, cut_puzzle }
-import ./lids
 
 type LidId = Int where 0 <= it < 4
 type Step = toggle(LidId) | turn(LidId, i8) | move(LidId, Bool, LidId?) | hint
@@ -23,7 +22,7 @@ fn board_after(steps: [Step]) -> Board {
 }
 
 // Both lists of lids in their order, and the sector that each lid shows under each blurp.
-fn looks(board: Board) -> (List<Int>, List<Int>, List<lids.Sector>) {
+fn looks(board: Board) -> (List<Int>, List<Int>, List<Sector>) {
   rims = List.filled_by(12, i => board.lid(i / 3).sector_for(i % 3))
   (board.on_pot(), board.on_shelf(), rims)
 }
