@@ -1,3 +1,4 @@
+import random
 import test_tabs { BrowserTab, css, open_tab, role, wait }
 import ./listening { FakeSpeaker, played }
 import ./reading { has_note, layout, notches, on_pot, on_shelf, open_puzzle }
@@ -204,6 +205,43 @@ test "two tabs with different lessons keep both stacks" {
   second.click("Stack Plum")
   for tab in [first, second] { tab.reload() }
   expect on_pot(first) == ["Copper"] and on_pot(second) == ["Plum"]
+}
+
+// This goes by what was on the screen after the last move or Start again in each lesson.
+test "in random play in two tabs, each lesson opens as it was last left" {
+  set_time_limit(120s)
+  var rng = random.new(each(1, 2, 3))
+  tabs = [open_tab("/?puzzle=2"), open_tab("/?puzzle=4")]
+  dealt = Map.of([0, 1], i => (2 + 2 * i, layout(tabs[i])))
+  var left = copy dealt, lessons = [2, 4]
+  for _ in 0..80 {
+    i = rng.below(2)
+    (tab, other_before) = (tabs[i], layout(tabs[1 - i]))
+    moves = [css("#toggle-0"), css("#toggle-1"), "Turn Cobalt left", "Hint", "Undo", "Start again"]
+    move = moves[rng.below(moves.size)]
+    if rng.below(3) == 0 {
+      if rng.below(2) == 0 {
+        tab.reload()
+      } else {
+        lessons[i] = 6 - lessons[i]
+        choose_lesson(tab, lessons[i])
+      }
+
+      expect layout(tab) == left[lessons[i]] and tab.is_disabled("Undo")
+      expect has_note(tab) == (layout(tab) != dealt[lessons[i]])
+    } else if tab.is_enabled(move) {
+      tab.click(move)
+      left[lessons[i]] = if tab.count(css(".victory")) > 0 {
+        dealt[lessons[i]]
+      } else {
+        layout(tab)
+      }
+
+      expect not has_note(tab)
+    }
+
+    expect layout(tabs[1 - i]) == other_before
+  }
 }
 
 test "a damaged stack opens as it was dealt, and costs nothing else that's saved" {
