@@ -14,6 +14,9 @@ const latest_key = "stack/latest"
 
 // A lesson goes by its name, as its medal does, so that lessons can be added or reordered.
 fn key_for(challenge: Challenge) -> Text {
+  claim result.starts_with("stack/")
+  claim if challenge is :custom(_) { result.starts_with("stack/made-up/") }
+
   match challenge {
     :lesson(lesson) => "stack/lesson/{lesson.name}"
     :custom(_) => "{made_up_prefix}{challenge.code()}"
