@@ -39,6 +39,7 @@ async function serve(site, extraFiles) {
 function launch(profile) {
   const flags = [
     "--headless",
+    "--window-size=1280,940",
     "--mute-audio",
     "--autoplay-policy=document-user-activation-required",
     "--disable-background-networking",
@@ -103,13 +104,56 @@ async function openTab(send, script, origin) {
     }
   }
 
-  return { run, click, visit: (address) => call("Page.navigate", { url: origin + address }) };
+  // Waits until `hasArrived` is true in the page and its lids have been drawn. A call fails if the
+  // page is replaced while it runs.
+  async function arrival(hasArrived, ...args) {
+    for (const deadline = Date.now() + 120_000; Date.now() < deadline; ) {
+      const isThere = await run(hasArrived, ...args).catch(() => false);
+      if (isThere && (await run(drawsLids).catch(() => false))) return;
+      await new Promise((resolve) => setTimeout(resolve, 10));
+    }
+
+    throw new Error("the page never came");
+  }
+
+  // This is the address bar, so it always loads a new page.
+  async function visit(address) {
+    await call("Page.navigate", { url: origin + address });
+    await arrival(() => true);
+  }
+
+  async function reload() {
+    const before = await run(() => performance.timeOrigin);
+    await call("Page.reload");
+    await arrival((before) => performance.timeOrigin !== before, before);
+  }
+
+  // Goes back or forward by some steps. It returns false if the site has no page there.
+  async function go(steps) {
+    const key = await run((by) => navigation.entries()[navigation.currentEntry.index + by]?.key, steps);
+    if (!key) return false;
+    const { currentIndex, entries } = await call("Page.getNavigationHistory");
+    await call("Page.navigateToHistoryEntry", { entryId: entries[currentIndex + steps].id });
+    await arrival((key) => navigation.currentEntry.key === key, key);
+    return true;
+  }
+
+  return { run, click, visit, reload, go };
 }
 
+async function drawsLids() {
+  for (let frame = 0; frame < 2; frame++) await new Promise(requestAnimationFrame);
+  return document.querySelector(".lid") !== null;
+}
+
+// A link goes by how its text begins.
 async function middleOfControl(label) {
   for (let tries = 0; tries < 600; tries++) {
-    const controls = [...document.querySelectorAll("button, label")];
-    const control = controls.find((each) => each.textContent.trim() === label);
+    const control = [...document.querySelectorAll("button, label, a")].find((each) => {
+      const name = each.ariaLabel ?? each.textContent.trim();
+      return each.href ? name.startsWith(label) : name === label;
+    });
+
     if (control) {
       control.scrollIntoView({ block: "center", behavior: "instant" });
       const { x, y, width, height } = control.getBoundingClientRect();
