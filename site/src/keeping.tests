@@ -199,6 +199,27 @@ test "two tabs never move each other's lids, and the last move or Start again is
   expect on_pot(second) == []
 }
 
+test "Back or Forward between two addresses of one lesson opens the stack that was last left" {
+  (tab, other) = (open_tab("/"), open_tab("/?puzzle=1"))
+  choose_lesson(tab, 1)
+  tab.click("Turn Copper left")
+  other.click("Stack Copper")
+  tab.back()
+  expect layout(tab) == layout(other) and has_note(tab) and tab.is_disabled("Undo")
+  other.click("Start again")
+  tab.forward()
+  expect layout(tab) == layout(other) and not has_note(tab)
+}
+
+test "switching between tabs moves no lids, and leaves Undo as it was" {
+  (first, second) = (open_tab("/?puzzle=17"), open_tab("/?puzzle=17"))
+  first.click("Stack Copper")
+  first.hide()
+  second.click("Stack Plum")
+  first.show()
+  expect on_pot(first) == ["Copper"] and first.is_enabled("Undo") and not has_note(first)
+}
+
 test "two tabs with different lessons keep both stacks" {
   (first, second) = (open_tab("/?puzzle=16"), open_tab("/?puzzle=17"))
   first.click("Stack Copper")

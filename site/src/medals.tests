@@ -155,6 +155,14 @@ test "a hint comes back with its stack, until Start again" {
   expect award_shown(tab) == ["★★★ Solved with no hints or curves"]
 }
 
+test "a hint still leaves one star after two reloads with the curves on" {
+  tab = open_tab("/?puzzle=2")
+  tab.click("Hint")
+  for _ in 0..2 { tab.reload() }
+  for label in ["Turn Cobalt right", "Stack Cobalt"] { tab.click(label) }
+  expect award_shown(tab) == ["★☆☆ Solved with a hint"]
+}
+
 test "a peek at the curves after the last move comes back with the stack" {
   tab = open_tab("/?puzzle=1")
   for label in ["Curves", "Stack Copper", "Curves", "Curves"] { tab.click(label) }
