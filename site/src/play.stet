@@ -1,4 +1,5 @@
 // The puzzle that's being played, and the moves that the player can make.
+import browser
 import router
 import storage
 import ./challenges { Challenge, read_code }
@@ -7,6 +8,7 @@ import ./history { History }
 import ./keeping
 import ./lessons { Lesson }
 import ./medals { Medal, Progress }
+import ./puzzle { Puzzle }
 import ./spinning
 import ./stacks { Start, is_half_finished, start_from }
 import ./voice
@@ -16,9 +18,9 @@ live saved_progress = storage.slot("progress", Progress {})
 live saved_curves = storage.slot("curves", true)
 pub live progress = @saved_progress.value
 
-// This is the lesson to play when the address names no puzzle. It's chosen once, so that it doesn't
-// move on at the moment that it's solved.
-var home = @progress.first_unsolved() else Lesson.why
+// This is the lesson to play when the address names no puzzle. It's chosen as the page opens, so
+// that it doesn't move on at the moment that it's solved.
+var home = choose_home()
 
 live code = router.query("puzzle")
 live linked = read_code(@code else "")
@@ -39,8 +41,11 @@ live wanted: Challenge = if @has_no_tangle { :lesson(@home) } else { @linked els
 
 pub var challenge = @wanted
 
+// This goes up whenever a puzzle opens, even if it's the one that was already there.
+pub var visit = 0
+
 // The history and the help get their first values from this one reading of what was kept.
-var first_start = open()
+var first_start = open(cut_wanted())
 var history = History(@first_start.board)
 pub live game = @history.board
 pub live can_undo = @history.can_undo()
@@ -63,10 +68,19 @@ pub live is_solved = @game.is_solved()
 task follow_address {
   restart on @wanted
 
-  if @wanted == @challenge { return }
-  @challenge = @wanted
-  begin(open())
-  Window.scroll("html", 0, 0)
+  if @wanted != @challenge { arrive() }
+}
+
+// Back and Forward can lead to the puzzle that's already here, whose stack may have changed since.
+task follow_history {
+  window.on_popstate(_ => arrive())
+
+  // The browser has woken a page that was left, and its vars are all as they were then.
+  window.on_pageshow(event => {
+    if not event.persisted { return }
+    @home = choose_home()
+    arrive()
+  })
 }
 
 // The switch is shared by every tab, so it isn't only `toggle_curves` that moves it.
@@ -79,14 +93,27 @@ task follow_curves {
 // Curves can cost a star between moves, or as a stack comes back.
 task keep_cost_of_curves {
   run while @shows_curves
-  restart on @challenge
+  restart on @visit
 
   keeping.note_curves(@challenge)
 }
 
-fn open() -> Start {
-  puzzle = @linked_tangle else cut_puzzle(@wanted.recipe()) else panic("no fair puzzle was found")
+fn choose_home() -> Lesson { @progress.first_unsolved() else Lesson.why }
+
+fn cut_wanted() -> Puzzle {
+  @linked_tangle else cut_puzzle(@wanted.recipe()) else panic("no fair puzzle was found")
+}
+
+fn open(puzzle: Puzzle) -> Start {
   start_from(keeping.recall(@wanted), puzzle, @saved_curves.value)
+}
+
+fn arrive() {
+  is_another = @wanted != @challenge
+  begin(open(if is_another { cut_wanted() } else { @game.puzzle }))
+  @challenge = @wanted
+  @visit += 1
+  if is_another { Window.scroll("html", 0, 0) }
 }
 
 fn begin(start: Start) {
