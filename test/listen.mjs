@@ -127,6 +127,15 @@ await withTab({ script, extraFiles: { "/recorder.js": support("recorder.js") } }
   await tab.click("Sound");
   const rest = await record((await now()) + 0.1 * rate, 2);
   assert.equal(peak(rest), 0, "a sound plays on after it's switched off");
+
+  // The audio's clock stands still from when the page is left until Back wakes it.
+  await tab.click("Sound");
+  await tab.run(() => addEventListener("pageshow", () => (window.wokenAt = microphone.now()), true));
+  await record(await start("Hear the target"), 0.1);
+  await tab.visit("/?puzzle=2");
+  await tab.go(-1);
+  const woken = await record(await tab.run(() => wokenAt), 1);
+  assert.equal(peak(woken), 0, "a sound that was left plays on after Back");
 });
 
 console.log("The page plays the right sounds, at the right pitch, and stops when it's told to.");
