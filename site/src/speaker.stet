@@ -23,6 +23,11 @@ data Playing { source: AudioBufferSourceNode, fader: GainNode }
 var audio: AudioContext? = none
 var playing: Playing? = none
 
+// The browser pauses a page that's left, and its sound would go on from there after Back.
+task drop_sound_on_leaving {
+  window.on_pagehide(_ => if @playing.take() is some(sound) { sound.fader.disconnect() })
+}
+
 fn open_audio() -> Bool {
   if @audio is none and window.supports("AudioContext") { @audio = AudioContext() }
   context = @audio else return false
