@@ -1,5 +1,5 @@
-import test_tabs { css, wait }
-import ./reading { notches, on_pot, on_shelf, open_puzzle, solve, verdicts }
+import test_tabs { BoundingBox, BrowserTab, css, wait }
+import ./reading { notches, on_pot, on_shelf, open_on_device, open_puzzle, solve, verdicts }
 
 with test_tabs
 
@@ -70,4 +70,65 @@ test "a click on a wheel turns that lid" {
   tab = open_puzzle()
   tab.click(css(".lid-plum .dial"))
   expect notches(tab, "plum") == ["03022000", "00003300", "04444400"]
+}
+
+// A finger or the mouse, which is holding a lid's handle by its middle.
+data Hand { is_finger: Bool, lid: Text, x: F64, y: F64 }
+
+fn scroll_page(tab: BrowserTab, pixels: F64) {
+  tab.scroll_by(css(".charts"), 0.0, pixels)
+  wait(1s)
+}
+
+fn take_hold(tab: BrowserTab, lid: Str, is_finger: Bool) -> Hand {
+  handle = tab.bounding_box("Move {lid}")
+  (x, y) = (handle.width / 2.0, handle.height / 2.0)
+  if is_finger {
+    tab.finger_down("Move {lid}", x, y)
+  } else {
+    tab.point_at("Move {lid}", x, y)
+    tab.pointer_down()
+  }
+
+  wait(1s)
+  Hand { is_finger, lid, x: handle.x + x, y: handle.y + y }
+}
+
+fn Hand.move_by(edit self, tab: BrowserTab, right: F64, down: F64) {
+  @x += right
+  @y += down
+  page = tab.bounding_box(css("body"))
+  if @is_finger {
+    tab.finger_move(css("body"), @x - page.x, @y - page.y)
+  } else {
+    tab.point_at(css("body"), @x - page.x, @y - page.y)
+  }
+
+  wait(500ms)
+}
+
+fn Hand.is_on_handle(self, tab: BrowserTab) -> Bool {
+  point = BoundingBox { x: @x, y: @y, width: 1.0, height: 1.0 }
+  tab.count(css(".lifted")) == 1 and tab.bounding_box("Move {@lid}").overlaps(point)
+}
+
+test "at the bottom of the page, a lid's handle stays under the finger or the mouse" {
+  (lesson, lid, width, height, is_finger) =
+    each((5, "Straw", 390, 664, true), (12, "Chalk", 1280, 600, false))
+
+  tab = open_on_device("/?puzzle={lesson}", width, height, is_finger)
+  scroll_page(tab, 2000.0)
+  expect tab.bounding_box(css("body")).y < -100.0
+  var hand = take_hold(tab, lid, is_finger)
+  hand.move_by(tab, 0.0, -100.0)
+  expect hand.is_on_handle(tab)
+}
+
+test "dragging a lid sideways brings no scroll bar" {
+  tab = open_on_device("/?puzzle=7", 1280, 800, false)
+  page = tab.bounding_box(css("body"))
+  var hand = take_hold(tab, "Plum", false)
+  hand.move_by(tab, 30.0, 0.0)
+  expect hand.is_on_handle(tab) and not tab.overflows_horizontally(css("html"))
+  expect tab.bounding_box(css("body")) == page
 }

@@ -1,10 +1,18 @@
 // Helpers that read a puzzle's figures back, most of them from the page.
-import test_tabs { BrowserTab, css, open_tab }
+import test_tabs { BrowserTab, css, open_blank_tab, open_tab }
 import ./cutter { Recipe, cut_puzzle }
 
 // This puzzle is "oo ah ee". Its solution has Copper turned twice, Straw as it is and Plum turned
 // once, and Cobalt is a spare.
 pub fn open_puzzle() -> BrowserTab { open_tab("/?puzzle=oo-ah-ee.3.1.7") }
+
+pub fn open_on_device(address: Str, width: Int, height: Int, has_touch: Bool) -> BrowserTab {
+  tab = open_blank_tab()
+  if has_touch { tab.add_touch_screen() }
+  tab.resize(width, height)
+  tab.visit(address)
+  tab
+}
 
 pub fn solve(tab: BrowserTab) {
   for label in [
