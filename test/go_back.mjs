@@ -4,7 +4,7 @@
 import assert from "node:assert/strict";
 import { isDeepStrictEqual } from "node:util";
 import { withTab } from "./support/chromium.mjs";
-import { chooseLesson, look, press } from "./support/playing.mjs";
+import { chooseLesson, dice, look, press } from "./support/playing.mjs";
 
 const friendsLink = "/?puzzle=oo-ah-ee.3.1.7";
 
@@ -81,7 +81,8 @@ await withTab({ script }, async (tab) => {
 // Plays two lessons at random, and leaves and returns by every route. Each has to open as it was
 // last seen after a move, and to earn the stars for the help that was seen with that stack.
 async function wander(tab, seed) {
-  const pick = (choices) => choices[(seed = (seed * 48271) % 2147483647) % choices.length];
+  const below = dice(seed);
+  const pick = (choices) => choices[below(choices.length)];
   const [dealt, left] = [{}, {}];
   for (const lesson of [1, 2]) {
     await tab.visit(`/?puzzle=${lesson}`);

@@ -6,16 +6,18 @@ import { createServer } from "node:http";
 import { tmpdir } from "node:os";
 import { join } from "node:path";
 
+const laptop = { width: 1280, height: 800, hasTouch: false };
+
 // Runs `work` with a tab, in which `script` runs ahead of the page's own code. `extraFiles` maps
 // addresses to files that are served beside the site.
-export async function withTab({ script = "", extraFiles = {} }, work) {
+export async function withTab({ script = "", extraFiles = {}, device = laptop }, work) {
   const server = await serve(process.env.SITE, extraFiles);
   const profile = await mkdtemp(join(tmpdir(), "mud-"));
   const browser = launch(profile);
   try {
     await once(browser, "spawn");
     const origin = `http://127.0.0.1:${server.address().port}`;
-    await work(await openTab(connect(browser), script, origin));
+    await work(await openTab(connect(browser), script, origin, device));
   } finally {
     server.close();
     if (browser.pid && browser.kill()) await once(browser, "close");
@@ -39,7 +41,6 @@ async function serve(site, extraFiles) {
 function launch(profile) {
   const flags = [
     "--headless",
-    "--window-size=1280,940",
     "--mute-audio",
     "--autoplay-policy=document-user-activation-required",
     "--disable-background-networking",
@@ -77,12 +78,14 @@ function connect(browser) {
   };
 }
 
-async function openTab(send, script, origin) {
+async function openTab(send, script, origin, { width, height, hasTouch }) {
   const { targetId } = await send("Target.createTarget", { url: "about:blank" });
   const { sessionId } = await send("Target.attachToTarget", { targetId, flatten: true });
   const call = (method, params) => send(method, params, sessionId);
   await call("Page.enable");
   await call("Page.addScriptToEvaluateOnNewDocument", { source: script });
+  await call("Emulation.setTouchEmulationEnabled", { enabled: hasTouch });
+  await call("Emulation.setDeviceMetricsOverride", { width, height, deviceScaleFactor: 1, mobile: hasTouch });
 
   // Calls a function inside the page.
   async function run(work, ...args) {
@@ -92,16 +95,28 @@ async function openTab(send, script, origin) {
       returnByValue: true,
     });
 
-    if (exceptionDetails) throw new Error(result.description);
+    if (exceptionDetails) throw new Error(exceptionDetails.exception.description);
     return result.value;
   }
 
-  // This is a real press of the mouse, since a scripted one wouldn't let the page play sound.
-  async function click(label) {
-    const point = await run(middleOfControl, label);
-    for (const type of ["mousePressed", "mouseReleased"]) {
-      await call("Input.dispatchMouseEvent", { type, ...point, button: "left", clickCount: 1 });
+  // The pointer is a finger if the device has touch, and otherwise the mouse.
+  function pointer(step, point) {
+    if (hasTouch) {
+      const type = { down: "touchStart", move: "touchMove", up: "touchEnd" }[step];
+      return call("Input.dispatchTouchEvent", { type, touchPoints: step === "up" ? [] : [point] });
     }
+
+    const type = { down: "mousePressed", move: "mouseMoved", up: "mouseReleased" }[step];
+    return call("Input.dispatchMouseEvent", { type, ...point, button: "left", clickCount: 1 });
+  }
+
+  // Scrolls a control into view, and gives its middle.
+  const reach = (label) => run(middleOfControl, label);
+
+  // This is a real press, since a scripted one wouldn't let the page play sound.
+  async function click(label) {
+    const point = await reach(label);
+    for (const step of ["down", "up"]) await pointer(step, point);
   }
 
   // Waits until `hasArrived` is true in the page and its lids have been drawn. A call fails if the
@@ -138,7 +153,7 @@ async function openTab(send, script, origin) {
     return true;
   }
 
-  return { run, click, visit, reload, go };
+  return { run, pointer, reach, click, visit, reload, go };
 }
 
 async function drawsLids() {

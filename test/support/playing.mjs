@@ -1,5 +1,10 @@
 // Plays the built page, and reads it back.
 
+// Returns a function that gives whole numbers below a limit, the same ones for the same seed.
+export function dice(seed) {
+  return (limit) => (seed = (seed * 48271) % 2147483647) % limit;
+}
+
 export async function press(tab, ...labels) {
   for (const label of labels) {
     await tab.click(label);
