@@ -21,7 +21,8 @@
 
 body, .app { background: var(--night); }
 
-.app { display: grid; grid-template-columns: clamp(300px, 32vw, 640px) minmax(0, 1fr); }
+/* A lid that's dropped slides home from wherever it is, which mustn't stretch the page. */
+.app { display: grid; grid-template-columns: clamp(300px, 32vw, 640px) minmax(0, 1fr); overflow: clip; }
 
 @media (width < 1000px) {
   .app { grid-template-columns: minmax(0, 1fr); }

@@ -14,7 +14,7 @@ test "each blurp's chart shows its vowel, and how far a bare pot is from it" {
 test "a lid's sectors line up under the charts, and nothing overflows" {
   tab = open_tab("/?puzzle=12")
   tab.resize(each(340, 760, 1280), 800)
-  expect not tab.overflows_horizontally(css("html"))
+  expect not tab.overflows_horizontally(css("html, .app"))
   sectors = tab.bounding_boxes(css(".lid-chalk .sector"))
   expect sectors.size == 5
   for i, chart in tab.bounding_boxes(css(".blurp svg")) {

@@ -16,7 +16,6 @@ h2 {
 
 /* A row has no padding at its sides, so that its columns line up with the charts. */
 .rack :global(.sortable-row) {
-  position: relative;
   padding: 5px 0 3px;
   border: 0;
   border-radius: 12px;
@@ -24,6 +23,9 @@ h2 {
 }
 
 .on-shelf :global(.sortable-row) { background: #231b1d; }
+
+/* A row holds its handle. One that's lifted must keep the position that extra/sortable gives it. */
+.rack :global(.sortable-row:not(.lifted)) { position: relative; }
 .rack :global(.sortable-handle) { position: absolute; top: 5px; left: 0; width: 26px; height: var(--dial-size); }
 
 .vacant {
