@@ -1,6 +1,6 @@
 // Serves the built site, and drives it in a headless Chromium through its debugging pipe.
 import { spawn } from "node:child_process";
-import { once } from "node:events";
+import { EventEmitter, once } from "node:events";
 import { mkdtemp, readFile, rm } from "node:fs/promises";
 import { createServer } from "node:http";
 import { tmpdir } from "node:os";
@@ -54,8 +54,10 @@ function launch(profile) {
   return spawn(program, flags, { stdio: ["ignore", "ignore", "ignore", "pipe", "pipe"] });
 }
 
-// Returns a function that sends one command and gives its result.
+// Gives `send`, which sends one command and gives its result, and `events`, which has the rest of
+// what Chromium says.
 function connect(browser) {
+  const events = new EventEmitter();
   const waiting = new Map();
   let lastId = 0;
   let unread = "";
@@ -64,21 +66,24 @@ function connect(browser) {
     unread = messages.pop();
     for (const message of messages) {
       const reply = JSON.parse(message);
-      waiting.get(reply.id)?.(reply);
+      if (reply.method) events.emit(reply.method, reply.params);
+      else waiting.get(reply.id)?.(reply);
     }
   });
 
   browser.on("exit", () => waiting.forEach((answer) => answer({ error: { message: "it quit" } })));
-  return async (method, params, sessionId) => {
+  async function send(method, params, sessionId) {
     const id = ++lastId;
     browser.stdio[3].write(`${JSON.stringify({ id, method, params, sessionId })}\0`);
     const { result, error } = await new Promise((resolve) => waiting.set(id, resolve));
     if (error) throw new Error(`Chromium's ${method} failed: ${error.message}`);
     return result;
-  };
+  }
+
+  return { send, events };
 }
 
-async function openTab(send, script, origin, { width, height, hasTouch }) {
+async function openTab({ send, events }, script, origin, { width, height, hasTouch }) {
   const { targetId } = await send("Target.createTarget", { url: "about:blank" });
   const { sessionId } = await send("Target.attachToTarget", { targetId, flatten: true });
   const call = (method, params) => send(method, params, sessionId);
@@ -153,7 +158,24 @@ async function openTab(send, script, origin, { width, height, hasTouch }) {
     return true;
   }
 
-  return { run, pointer, reach, click, visit, reload, go };
+  // Gives the frames that reach the screen during `work`, each a PNG in base 64.
+  async function film(work) {
+    const frames = [];
+    events.on("Page.screencastFrame", (frame) => {
+      frames.push(frame.data);
+
+      // This fails if the page is being replaced, and the new one is filmed all the same.
+      call("Page.screencastFrameAck", { sessionId: frame.sessionId }).catch(() => {});
+    });
+
+    await call("Page.startScreencast", { format: "png" });
+    await work();
+    await call("Page.stopScreencast");
+    events.removeAllListeners("Page.screencastFrame");
+    return frames;
+  }
+
+  return { run, pointer, reach, click, visit, reload, go, film };
 }
 
 async function drawsLids() {
