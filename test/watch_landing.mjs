@@ -6,9 +6,10 @@ import { withTab } from "./support/chromium.mjs";
 
 // This paints each stacked lid's hub a green that nothing else has. It slows the landing too, so
 // that a busy machine still gets some frames of it.
-const script = `
+const paint = (seconds) => `
   const sheet = new CSSStyleSheet();
-  sheet.replaceSync(".stacked .hub { fill: #0f0 !important } .scene * { animation-duration: 1s !important }");
+  sheet.insertRule(".stacked .hub { fill: #0f0 !important }");
+  sheet.insertRule(".stacked, .stacked * { animation-duration: ${seconds}s !important }");
   document.adoptedStyleSheets = [sheet];
 `;
 
@@ -37,6 +38,14 @@ function spindleColumns() {
   return { left: middle - hub.width / 2 - 2, right: middle + hub.width / 2 + 2 };
 }
 
+// Runs in the page. A move sends the focus after its lid, which would scroll to it.
+async function pressWithoutScrolling(label) {
+  const top = scrollY;
+  [...document.querySelectorAll("button")].find((each) => (each.ariaLabel ?? each.textContent) === label).click();
+  await new Promise(requestAnimationFrame);
+  scrollTo(0, top);
+}
+
 async function untilLanded() {
   await new Promise(requestAnimationFrame);
   const moving = [...document.querySelectorAll(".stacked")].flatMap((lid) => lid.getAnimations({ subtree: true }));
@@ -63,7 +72,7 @@ async function watch(tab, what, work) {
   return tops;
 }
 
-await withTab({ script }, async (tab) => {
+await withTab({ script: paint(3) }, async (tab) => {
   await tab.visit("/?puzzle=2");
   for (const [what, work] of [
     ["Stack Copper", () => tab.click("Stack Copper")],
@@ -73,5 +82,23 @@ await withTab({ script }, async (tab) => {
     assert.ok(Math.min(...tops) < tops.at(-1), `after ${what}, the lid isn't seen coming down`);
   }
 });
+
+// Here lids land on others, and shift when one below is lifted or put back.
+// The picture stays in sight as the first window scrolls, and partly leaves the second.
+for (const device of [
+  { width: 1280, height: 600, hasTouch: false },
+  { width: 390, height: 844, hasTouch: true },
+]) {
+  await withTab({ script: paint(0.6), device }, async (tab) => {
+    await tab.visit("/?puzzle=12");
+    await tab.run(() => scrollTo(0, 40));
+    for (const label of ["Stack Straw", "Stack Moss", "Lift Straw", "Undo", "Hint"]) {
+      await watch(tab, label, () => tab.run(pressWithoutScrolling, label));
+    }
+
+    await tab.visit("/?puzzle=2");
+    await watch(tab, "Back", () => tab.go(-1));
+  });
+}
 
 console.log("Lids come down the spindle.");

@@ -158,7 +158,8 @@ async function openTab({ send, events }, script, origin, { width, height, hasTou
     return true;
   }
 
-  // Gives the frames that reach the screen during `work`, each a PNG in base 64.
+  // Gives every third frame that reaches the screen during `work`, as a PNG in base 64. The mud
+  // never stops bubbling, so they keep coming.
   async function film(work) {
     const frames = [];
     events.on("Page.screencastFrame", (frame) => {
@@ -168,8 +169,12 @@ async function openTab({ send, events }, script, origin, { width, height, hasTou
       call("Page.screencastFrameAck", { sessionId: frame.sessionId }).catch(() => {});
     });
 
-    await call("Page.startScreencast", { format: "png" });
+    await call("Page.startScreencast", { format: "png", everyNthFrame: 3 });
     await work();
+
+    // A few frames may be on their way, and the last one has to be from after the work.
+    const signal = AbortSignal.timeout(60_000);
+    for (let more = 0; more < 3; more++) await once(events, "Page.screencastFrame", { signal });
     await call("Page.stopScreencast");
     events.removeAllListeners("Page.screencastFrame");
     return frames;
