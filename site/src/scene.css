@@ -16,7 +16,11 @@ h1 em { display: block; font-size: 2.3em; font-style: normal; font-weight: 700; 
 .spindle { stroke: #3b2a2c; stroke-width: 8; stroke-linecap: round; pointer-events: none; }
 .character { cursor: pointer; }
 .knob { fill: #f0c27a; }
-.stacked { transition: translate 0.3s; animation: land 0.35s ease-out; cursor: ew-resize; }
+.stacked { transition: translate 0.3s; cursor: ew-resize; }
+
+/* This is a group of its own, since Chromium drops an SVG element's `translate` while its
+   `transform` is being animated. */
+.landing { animation: land 0.35s ease-out; }
 
 /* This is the lid's own color, in shadow. */
 .underside { color: color-mix(in oklab, currentColor 55%, #1a0c10); }

@@ -58,10 +58,12 @@ view StackedLid(id: Int, y: Int, spindle_top: Int) {
     on.pointerdown={spinning.grab(id, event, drag_stride)}
     on.pointermove={spinning.follow(event)}
   >
-    <g class="underside" transform="translate(0 7)">
+    <g class="landing">
+      <g class="underside" transform="translate(0 7)">
+        <Tilted lid={@lid} clicks={@lid.turn - @blurps_said}/>
+      </g>
       <Tilted lid={@lid} clicks={@lid.turn - @blurps_said}/>
     </g>
-    <Tilted lid={@lid} clicks={@lid.turn - @blurps_said}/>
   </g>
   <path class="spindle" d="M 200 {y - 2} V {spindle_top}"/>
 }
