@@ -1,5 +1,5 @@
 import test_tabs { BrowserTab, css, open_tab, wait }
-import ./reading { has_note }
+import ./reading { has_note, open_on_device }
 
 with test_tabs
 
@@ -105,4 +105,20 @@ test "they still show with the note on a stack that came back, and stay put when
     and not tab.bounding_boxes(css(".charts, .sortable-row")).any(box => box.overlaps(note))
   tab.click("Turn Plum left")
   expect not has_note(tab) and tab.bounding_boxes(css(".sortable-row")) == rows
+}
+
+test "on a touch screen, Stack and Lift end before their lid's first sector begins" {
+  (lesson, width, height) = each((12, 768, 1024), (2, 1280, 800), (7, 1280, 800))
+  tab = open_on_device("/?puzzle={lesson}", width, height, true)
+  tab.tap("Stack Copper")
+  sectors = tab.bounding_boxes(css(".sector:first-child"))
+  for i, button in tab.bounding_boxes(css(".toggle")) {
+    expect button.x + button.width < sectors[i].x
+  }
+}
+
+test "on the narrowest phone, all of How to play shows, and the page doesn't slide" {
+  tab = open_on_device("/?puzzle=2", 320, 640, true)
+  button = tab.bounding_box("How to play")
+  expect button.x + button.width <= 320.0 and not tab.overflows_horizontally(css("html, .app"))
 }
