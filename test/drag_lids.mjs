@@ -6,7 +6,7 @@ import { withTab } from "./support/chromium.mjs";
 import { dice, press } from "./support/playing.mjs";
 
 const devices = [
-  { width: 360, height: 640, hasTouch: true },
+  { width: 320, height: 640, hasTouch: true },
   { width: 844, height: 390, hasTouch: true },
   { width: 768, height: 1024, hasTouch: true },
   { width: 500, height: 600, hasTouch: false },

@@ -1,4 +1,4 @@
-import test_tabs { BrowserTab, css, open_tab, wait }
+import test_tabs { BoundingBox, BrowserTab, css, open_tab, wait }
 import ./reading { has_note, open_on_device }
 
 with test_tabs
@@ -121,4 +121,54 @@ test "on the narrowest phone, all of How to play shows, and the page doesn't sli
   tab = open_on_device("/?puzzle=2", 320, 640, true)
   button = tab.bounding_box("How to play")
   expect button.x + button.width <= 320.0 and not tab.overflows_horizontally(css("html, .app"))
+}
+
+// These are on each side of where the layout changes. At 305, the page is as it is in a window of
+// 320 with a scroll bar.
+const windows = [
+  (305, 640), (320, 640), (359, 640), (360, 740), (699, 900), (700, 700), (700, 900), (768, 1024),
+  (999, 800), (1000, 800), (1280, 800), (1920, 1080),
+]
+
+fn spans(outer: BoundingBox, inner: BoundingBox) -> Bool {
+  outer.x <= inner.x and inner.x + inner.width <= outer.x + outer.width
+}
+
+fn expect_whole_buttons(tab: BrowserTab, holder: Str) {
+  buttons = css("{holder} :is(button, a, label)")
+  room = tab.bounding_boxes(css(holder))[0]
+  expect tab.bounding_boxes(buttons).filter(button => not spans(room, button)) == []
+  expect not tab.overflows_horizontally(buttons)
+  expect not tab.overflows_horizontally(css("html, .app, {holder}"))
+}
+
+// Lessons 1, 7 and 12 have the three sizes of lid, and a solved puzzle has the most buttons.
+test "in any window, each button is whole and clear of the notches, and the page is no wider" {
+  set_time_limit(120s)
+  (lesson, has_touch) = (each(1, 7, 12), each(true, false))
+  tab = open_on_device("/?puzzle={lesson}", 1280, 800, has_touch)
+  while tab.is_enabled("Hint") { tab.click("Hint") }
+  for (width, height) in windows.filter(size => size.0 >= 320 or not has_touch) {
+    tab.resize(width, height)
+    for holder in [".bench", ".sortable-row"] { expect_whole_buttons(tab, holder) }
+    notches = tab.bounding_boxes(css(".sector, .dial"))
+    for button in tab.bounding_boxes(css(".rack button")) {
+      expect not notches.any(notch => notch.overlaps(button))
+    }
+  }
+}
+
+test "so is each button in a panel" {
+  set_time_limit(120s)
+  has_touch = each(true, false)
+  tab = open_on_device("/", 320, 640, has_touch)
+  for panel in ["Lessons", "Your own word", "How to play"] {
+    tab.click(panel)
+    for width in [700, 320] {
+      tab.resize(width, 640)
+      expect_whole_buttons(tab, "dialog")
+    }
+
+    tab.click("Close")
+  }
 }
