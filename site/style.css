@@ -12,8 +12,12 @@
   --short: #f5bd5f;
   --over: #ff8585;
 
-  /* The lids' controls take this much room, to the left of the columns for the blurps. */
-  --gutter: 216px;
+  /* The lids' controls take this much room, to the left of the columns for the blurps. Besides the
+     dial, they're two arrows, Stack, and 52px for the handle and the gaps. */
+  --gutter: calc(var(--dial-size) + var(--beside-dial));
+  --beside-dial: calc(2 * var(--arrow-width) + var(--toggle-width) + 52px);
+  --arrow-width: 26px;
+  --toggle-width: 3.5rem;
   --dial-size: 56px;
   --blurp-margin: 4px;
   --chart-height: clamp(80px, 15vh, 170px);
@@ -42,8 +46,12 @@ body, .app { background: var(--night); }
   white-space: nowrap;
 }
 
+@media (pointer: coarse) {
+  :root { --arrow-width: 36px; }
+}
+
 @media (width < 700px) {
-  :root { --dial-size: 44px; --chart-height: 80px; --blurp-margin: 2px; }
+  :root { --arrow-width: 42px; --dial-size: 44px; --chart-height: 80px; --blurp-margin: 2px; }
   .ledger { grid-template-columns: minmax(0, 1fr); gap: 6px; }
 }
 

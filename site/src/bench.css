@@ -21,7 +21,7 @@
 
 /* A puzzle with few lids has room to show them larger. */
 @media (width >= 700px) and (height >= 740px) {
-  .roomy { --gutter: 240px; --dial-size: 80px; }
+  .roomy { --dial-size: 80px; --gutter: calc(var(--dial-size) + var(--beside-dial)); }
 }
 
 /* One with many has them smaller, so that all six show in a window that's 800 pixels high. */

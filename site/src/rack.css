@@ -57,7 +57,8 @@ h2 {
 /* This keeps a button or a handle that gets the focus clear of the charts. */
 .rack :global(button) { scroll-margin-top: calc(var(--chart-height) + 175px); }
 
-.toggle { width: 3.5rem; padding-inline: 0; }
+.buttons .icon { flex: 0 1 auto; width: var(--arrow-width); min-width: 0; }
+.toggle { flex: none; width: var(--toggle-width); padding-inline: 0; }
 .on-shelf .toggle { box-shadow: inset 0 0 0 1px var(--primary); color: var(--primary-text); }
 
 .rim { cursor: ew-resize; user-select: none; touch-action: pan-y pinch-zoom; }
@@ -68,8 +69,9 @@ h2 {
 .on-shelf .sector svg { opacity: 0.6; }
 
 @media (width < 700px) {
-  .controls { grid-template-columns: auto 1fr auto; padding-right: 6px; }
+  /* The arrows give way if the row is too narrow for everything. */
+  .controls { grid-template-columns: auto 1fr minmax(0, max-content); padding-right: 6px; }
   .dial { grid-row: auto; }
-  .buttons button { min-width: 42px; height: 38px; }
+  .buttons button { height: 38px; }
   .sector svg { height: 28px; }
 }
