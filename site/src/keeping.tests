@@ -178,6 +178,22 @@ test "damage to the list of the latest, or to one of their stacks, loses no othe
   expect not tab.is_checked("Curves")
 }
 
+test "with ten stacks, damage to the list of the latest doesn't cost the newest" {
+  set_time_limit(120s)
+  tab = open_tab("/")
+  for seed in 11..=20 {
+    tab.visit(link(seed))
+    tab.click("Stack Copper")
+  }
+
+  list = tab.stored(:local, "stack/latest")
+  tab.store(:local, "stack/latest", each(list.map(text => Text(text[..text.size - 1])), list, none))
+  turn_a_lid_in_each(tab, 1, 3)
+  for seed in 1..=3 { expect has_stack(tab, seed) }
+  for seed in 14..=20 { expect has_stack(tab, seed) and on_pot(tab) == ["Copper"] }
+  for seed in 11..=13 { expect not has_stack(tab, seed) }
+}
+
 test "two links with the same lids have their own stacks" {
   (first, second) = (open_tab("/?puzzle=oo-ah.1.0.1"), open_tab("/?puzzle=oo-ah.1.0.2"))
   expect layout(first) == layout(second)
