@@ -5,11 +5,11 @@ import json
 import ./board { Board }
 import ./challenges { Challenge }
 import ./medals { Medal }
-import ./stacks { Stack, is_half_finished, latest_after, stack_of }
+import ./stacks { Stack, is_half_finished, stack_of }
 
 const made_up_prefix = "stack/made-up/"
 
-// This lists the keys of the made-up puzzles' stacks, from the one that was last moved in.
+// An older page listed the made-up puzzles' stacks here, from the one that was last moved in.
 const latest_key = "stack/latest"
 
 // A lesson goes by its name, as its medal does, so that lessons can be added or reordered.
@@ -29,10 +29,8 @@ pub fn recall(challenge: Challenge) -> Stack? {
 
 pub fn keep(challenge: Challenge, board: Board, medal: Medal) {
   // Whatever has been saved, a move can't touch the stars, the switches or another lesson's stack.
-  claim before Storage.set(_, key, value) {
-    key == key_for(challenge)
-      or key == "stack/latest"
-      or (key.starts_with("stack/made-up/") and value is none)
+  claim before Storage.set(_, key, _) {
+    key == key_for(challenge) or key == "stack/latest" or key.starts_with("stack/made-up/")
   }
 
   is_kept = is_half_finished(board)
@@ -40,18 +38,30 @@ pub fn keep(challenge: Challenge, board: Board, medal: Medal) {
 
   // An older stack would come back as if it were the one that was left.
   if not is_kept { return forget(challenge) }
-  if challenge is :custom(_) { put_among_latest(key_for(challenge)) }
+  if challenge is :custom(_) { age_all_but(key_for(challenge)) }
 }
 
-fn put_among_latest(moved: Str) {
-  kept = Storage.keys(:local).filter(key => key.starts_with(made_up_prefix))
-  before = json.try_decode<List<Text>>(Storage.get(:local, latest_key) else "") else []
-  latest = latest_after(moved, before, kept)
-  for key in kept {
-    if not latest.has(key) { _ = Storage.set(:local, key, none) }
+fn age_all_but(moved: Str) {
+  // Another puzzle's stack is written back with the lids and the stars that it had.
+  claim before Storage.set_if_unchanged(_, _, text, written) {
+    json.try_decode<Stack>(text else "") is some(stack)
+      and any since: List<Text>? { json.spells(written, Stack { ..stack, moved_since: since }) }
   }
 
-  _ = Storage.set(:local, latest_key, json.encode(latest))
+  kept = Storage.keys(:local).filter(key => key.starts_with(made_up_prefix))
+  latest = json.try_decode<List<Text>>(Storage.get(:local, latest_key) else "") else []
+  for key in kept {
+    if key == moved { continue }
+    text = Storage.get(:local, key) else continue
+    if json.try_decode<Stack>(text) is some(stack)
+        and stack.placed_by(latest, key, kept).after_move_in(moved, kept) is some(aged) {
+      _ = Storage.set_if_unchanged(:local, key, text, json.encode(aged))
+    } else {
+      _ = Storage.set(:local, key, none)
+    }
+  }
+
+  _ = Storage.set(:local, latest_key, none)
 }
 
 // Seeing the curves is no move, so the stack that's kept stays, even if it's another tab's.

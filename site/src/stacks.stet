@@ -12,7 +12,16 @@ pub data Place { is_on_pot: Bool, turn: Int }
 
 // `notches` says which lids this is a stack of, since a lesson may be given new ones. `medal` is
 // the best that it can still earn, so that a reload wins no star back.
-pub data Stack { notches: List<List<Sector>>, places: List<Place>, order: List<Int>, medal: Medal }
+pub data Stack {
+  notches: List<List<Sector>>,
+  places: List<Place>,
+  order: List<Int>,
+  medal: Medal,
+
+  // In a made-up puzzle's stack, the keys of the others that have been moved in since. Each stack
+  // has its own count, so that no damage elsewhere can age it. It's none if an older page saved it.
+  moved_since: List<Text>? = none,
+}
 
 pub Stack is Json { is_saved = true }
 
@@ -35,7 +44,13 @@ pub fn start_from(kept: Stack?, puzzle: Puzzle, shows_curves: Bool) -> Start {
 }
 
 pub fn stack_of(board: Board, medal: Medal) -> Stack {
-  Stack { notches: notches_of(board.puzzle), places: places_on(board), order: board.order, medal }
+  Stack {
+    notches: notches_of(board.puzzle),
+    places: places_on(board),
+    order: board.order,
+    medal,
+    moved_since: some([]),
+  }
 }
 
 pub proof fn comes_back_as_it_was_left(left: Board, help: Help, shows_curves: Bool) {
@@ -108,27 +123,41 @@ pub fn is_half_finished(board: Board) -> Bool {
   not board.is_solved() and (board.order != dealt.order or places_on(board) != places_on(dealt))
 }
 
-// Which of the made-up puzzles that have stacks go on keeping them after a move in one, latest
-// first. `latest` is the answer from the last move, which may be damaged or out of date. So it only
-// puts the others in order, and any that it leaves out come last.
-pub fn latest_after(moved: Str, latest: [Text], kept: [Text]) -> List<Text> {
-  claim result.first() == moved and every key in result { key == moved or kept.has(key) }
+// A made-up puzzle's stack after a move in another, or none if that pushes it out. `kept` has the
+// keys of those that have stacks, since the rest take up no place.
+pub fn Stack.after_move_in(self, moved: Str, kept: [Text]) -> Stack? {
+  spec before = @moved_since else []
 
-  // Whatever `latest` says, no stack is dropped until there are too many.
-  claim result.size == min(10, 1 + kept.count(key => key != moved))
+  // It goes when this is the tenth puzzle with a stack to be moved in since, and only then.
+  claim (result is none) == (before.count(key => key != moved and kept.has(key)) >= 9)
 
-  // One is dropped only for those that are listed ahead of it.
-  claim every place, listed in latest {
-    if kept.has(listed) and not result.has(listed) {
-      every key in result { key == moved or latest[..place].has(key) }
-    }
+  // Whatever else is kept, a stack is safe until it has seen nine others.
+  claim if before.size < 9 { result is not none }
+
+  // One that stays has the same lids and stars, and counts just the puzzles that it should.
+  claim if result is some(stack) {
+    Stack { ..stack, moved_since: @moved_since } == self
+      and stack.moved_since is some(after)
+      and every key: Text {
+        after.has(key) == (key == moved or (before.has(key) and kept.has(key)))
+      }
   }
 
-  var others = kept.filter(key => key != moved)
-  others.sort_by(key => latest.find(key) else latest.size)
-  others.truncate(most_made_up - 1)
-  others.insert(0, moved)
-  others
+  var since = (@moved_since else []).filter(key => key != moved and kept.has(key))
+  since.push(moved)
+  if since.size < most_made_up { Stack { ..self, moved_since: since } } else { none }
+}
+
+// An older page had one list of the stacks' keys, from the latest. This gives a stack that it saved
+// the ones that are clearly ahead of it there, so a list that's been lost keeps a stack longer.
+pub fn Stack.placed_by(self, latest: [Text], key: Str, kept: [Text]) -> Stack {
+  claim if @moved_since is not none { result == self }
+  claim Stack { ..result, moved_since: @moved_since } == self
+
+  if @moved_since is not none { return self }
+  place = latest.find(key) else 0
+  ahead = kept.filter(other => latest[..place].has(other) and not latest[place..].has(other))
+  Stack { ..self, moved_since: ahead }
 }
 
 fn places_on(board: Board) -> List<Place> {

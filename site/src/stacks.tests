@@ -71,13 +71,3 @@ test "so is one with a turn that a lid doesn't have" {
   stack.places[0].turn = each(-1, 3, Int.max_value())
   expect stack.board_for(puzzle_from(7)) is none
 }
-
-test "the puzzles that keep their stacks are the last ten that were moved in" (moves: List<u8>) {
-  var latest = List<Text>(), model = List<Text>()
-  for move in List.filled_by(12, i => u8(i)) + moves {
-    key = "{move % 14}"
-    latest = latest_after(key, latest, (latest.filter(other => other != key) + [key]).sorted())
-    model = [key].list() + model.filter(other => other != key)
-    expect latest == model[..min(model.size, 10)]
-  }
-}
