@@ -26,22 +26,29 @@ function watchWidths() {
 
 // Waits for the rows to come to rest, with one of them lifted or with none.
 async function rest(isLifted) {
-  const isSliding = () => document.querySelector(".bench").getAnimations({ subtree: true }).length > 0;
-  for (let frames = 0; frames < 3 || isSliding() || !!document.querySelector(".lifted") !== isLifted; frames++) {
+  const bench = document.querySelector(".bench");
+  const isAtRest = () =>
+    bench.getAnimations({ subtree: true }).length === 0 &&
+    (bench.querySelector(".lifted") !== null) === isLifted;
+
+  for (let frames = 0; frames < 3 || !isAtRest(); frames++) {
     if (frames > 1000) throw new Error("the rows never came to rest");
     await new Promise(requestAnimationFrame);
   }
 }
 
 function isUnder(label, { x, y }) {
-  const { left, right, top, bottom } = document.querySelector(`[aria-label="${label}"]`).getBoundingClientRect();
+  const handle = document.querySelector(`[aria-label="${label}"]`);
+  const { left, right, top, bottom } = handle.getBoundingClientRect();
   return left <= x && x <= right && top <= y && y <= bottom;
 }
 
 for (const device of devices) {
   await withTab({ device }, async (tab) => {
     const { width, height } = device;
+    const where = `at ${width} by ${height}`;
     const below = dice(width + height);
+    const anywhere = () => ({ x: below(width), y: below(height) });
     await tab.visit("/?puzzle=12");
     await press(tab, "Stack Straw");
     await tab.run(watchWidths);
@@ -53,10 +60,10 @@ for (const device of devices) {
       ["Move Plum", { x: width / 2, y: 2 }],
     ]) {
       await tab.pointer("down", await tab.reach(label));
-      for (const point of [...Array.from({ length: 4 }, () => ({ x: below(width), y: below(height) })), drop]) {
+      for (const point of [...Array.from({ length: 4 }, anywhere), drop]) {
         await tab.pointer("move", point);
         await tab.run(rest, true);
-        assert.ok(await tab.run(isUnder, label, point), `at ${width} by ${height}, "${label}" leaves the pointer`);
+        assert.ok(await tab.run(isUnder, label, point), `${where}, "${label}" leaves the pointer`);
       }
 
       await tab.pointer("up", drop);
@@ -64,7 +71,7 @@ for (const device of devices) {
     }
 
     const widths = await tab.run(() => [...widths]);
-    assert.equal(widths.length, 1, `at ${width} by ${height}, the page is ${widths.join(", then ")}`);
+    assert.equal(widths.length, 1, `${where}, the page is ${widths.join(", then ")}`);
   });
 }
 

@@ -10,7 +10,10 @@ const friendsLink = "/?puzzle=oo-ah-ee.3.1.7";
 
 // This counts the sounds that a page starts, from when it's loaded or woken.
 const script = `
-  addEventListener("pageshow", (event) => Object.assign(window, { wasWoken: event.persisted, sounds: 0 }));
+  addEventListener("pageshow", (event) => {
+    window.wasWoken = event.persisted;
+    window.sounds = 0;
+  });
   const start = AudioBufferSourceNode.prototype.start;
   AudioBufferSourceNode.prototype.start = function () { window.sounds++; start.call(this); };
 `;
@@ -118,7 +121,8 @@ async function wander(tab, seed) {
       const lid = pick([...seen.lids.onPot, ...seen.lids.onShelf]);
       const toggle = `${seen.lids.onPot.includes(lid) ? "Lift" : "Stack"} ${lid}`;
       const turn = `Turn ${lid} right`;
-      const label = pick([toggle, toggle, turn, turn, turn, "Curves", "Curves", "Hint", "Start again"]);
+      const moves = [toggle, toggle, turn, turn, turn];
+      const label = pick([...moves, "Curves", "Curves", "Hint", "Start again"]);
       await press(tab, label);
       seen = await look(tab);
       if (label === "Start again") stars = null;

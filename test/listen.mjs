@@ -130,7 +130,10 @@ await withTab({ script, extraFiles: { "/recorder.js": support("recorder.js") } }
 
   // The audio's clock stands still from when the page is left until Back wakes it.
   await tab.click("Sound");
-  await tab.run(() => addEventListener("pageshow", () => (window.wokenAt = microphone.now()), true));
+  await tab.run(() => {
+    addEventListener("pageshow", () => (window.wokenAt = microphone.now()), { capture: true });
+  });
+
   await record(await start("Hear the target"), 0.1);
   await tab.visit("/?puzzle=2");
   await tab.go(-1);

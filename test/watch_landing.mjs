@@ -15,7 +15,8 @@ const paint = (seconds) => `
 
 // Runs in the page, and gives the box around a frame's green, if it has any.
 async function greenIn(frame) {
-  const picture = await createImageBitmap(new Blob([Uint8Array.from(atob(frame), (c) => c.charCodeAt(0))]));
+  const bytes = Uint8Array.from(atob(frame), (letter) => letter.charCodeAt(0));
+  const picture = await createImageBitmap(new Blob([bytes]));
   const pen = new OffscreenCanvas(picture.width, picture.height).getContext("2d");
   pen.drawImage(picture, 0, 0);
   const { data, width } = pen.getImageData(0, 0, picture.width, picture.height);
@@ -41,14 +42,16 @@ function spindleColumns() {
 // Runs in the page. A move sends the focus after its lid, which would scroll to it.
 async function pressWithoutScrolling(label) {
   const top = scrollY;
-  [...document.querySelectorAll("button")].find((each) => (each.ariaLabel ?? each.textContent) === label).click();
+  const buttons = [...document.querySelectorAll("button")];
+  buttons.find((each) => (each.ariaLabel ?? each.textContent) === label).click();
   await new Promise(requestAnimationFrame);
   scrollTo(0, top);
 }
 
 async function untilLanded() {
   await new Promise(requestAnimationFrame);
-  const moving = [...document.querySelectorAll(".stacked")].flatMap((lid) => lid.getAnimations({ subtree: true }));
+  const lids = [...document.querySelectorAll(".stacked")];
+  const moving = lids.flatMap((lid) => lid.getAnimations({ subtree: true }));
   await Promise.allSettled(moving.map((animation) => animation.finished));
 }
 

@@ -90,7 +90,8 @@ async function openTab({ send, events }, script, origin, { width, height, hasTou
   await call("Page.enable");
   await call("Page.addScriptToEvaluateOnNewDocument", { source: script });
   await call("Emulation.setTouchEmulationEnabled", { enabled: hasTouch });
-  await call("Emulation.setDeviceMetricsOverride", { width, height, deviceScaleFactor: 1, mobile: hasTouch });
+  const metrics = { width, height, deviceScaleFactor: 1, mobile: hasTouch };
+  await call("Emulation.setDeviceMetricsOverride", metrics);
 
   // Calls a function inside the page.
   async function run(work, ...args) {
@@ -150,7 +151,8 @@ async function openTab({ send, events }, script, origin, { width, height, hasTou
 
   // Goes back or forward by some steps. It returns false if the site has no page there.
   async function go(steps) {
-    const key = await run((by) => navigation.entries()[navigation.currentEntry.index + by]?.key, steps);
+    const keyAt = (steps) => navigation.entries()[navigation.currentEntry.index + steps]?.key;
+    const key = await run(keyAt, steps);
     if (!key) return false;
     const { currentIndex, entries } = await call("Page.getNavigationHistory");
     await call("Page.navigateToHistoryEntry", { entryId: entries[currentIndex + steps].id });

@@ -23,13 +23,16 @@ export const chooseLesson = (tab, number) => press(tab, "Lessons", `Lesson ${num
 
 export function look(tab) {
   return tab.run(() => {
-    const texts = (selector) => [...document.querySelectorAll(selector)].map((each) => each.textContent);
-    const enabled = texts("button:enabled");
+    const texts = (css) => [...document.querySelectorAll(css)].map((each) => each.textContent);
     return {
       lesson: Number(texts(".kicker")[0].match(/^Lesson (\d+)/)?.[1]),
-      lids: { onPot: texts(".on-pot .lid b"), onShelf: texts(".on-shelf .lid b"), sectors: texts(".rim .digits") },
+      lids: {
+        onPot: texts(".on-pot .lid b"),
+        onShelf: texts(".on-shelf .lid b"),
+        sectors: texts(".rim .digits"),
+      },
       hasNote: texts(".as-left")[0] !== "",
-      canUndo: enabled.includes("Undo"),
+      canUndo: texts("button:enabled").includes("Undo"),
       hasCurves: texts(".blurp svg").length > 0,
       hasPanel: texts("dialog").length > 0,
       stars: texts(".victory .stars")[0]?.match(/★/g).length,
