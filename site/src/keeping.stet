@@ -29,9 +29,12 @@ pub fn recall(challenge: Challenge) -> Stack? {
 
 pub fn keep(challenge: Challenge, board: Board, medal: Medal) {
   // Whatever has been saved, a move can't touch the stars, the switches or another lesson's stack.
-  claim before Storage.set(_, key, _) {
-    key == key_for(challenge) or key == "stack/latest" or key.starts_with("stack/made-up/")
+  claim before Storage.set(_, key, value) {
+    key == key_for(challenge)
+      or ((key == "stack/latest" or key.starts_with("stack/made-up/")) and value is none)
   }
+
+  claim before Storage.set_if_unchanged(_, key, _, _) { key.starts_with("stack/made-up/") }
 
   is_kept = is_half_finished(board)
     and Storage.set(:local, key_for(challenge), json.encode(stack_of(board, medal)))
