@@ -1,5 +1,6 @@
 import test_tabs { BoundingBox, BrowserTab, css, open_tab, wait }
-import ./reading { has_note, open_on_device }
+import ./playing { open_on_device }
+import ./reading { has_note }
 
 with test_tabs
 

@@ -1,6 +1,7 @@
 import random
 import test_tabs { BoundingBox, BrowserTab, css, open_tab }
-import ./reading { on_shelf, open_puzzle }
+import ./playing { open_puzzle }
+import ./reading { on_shelf }
 
 with test_tabs
 

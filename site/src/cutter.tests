@@ -1,6 +1,6 @@
 import sim
+import ./cutting { notches_cut }
 import ./lessons
-import ./reading { notches_cut }
 
 // These add up the notches and judge the result by themselves, without the code that they check.
 fn plain_losses(cut: Puzzle, setting: [Int?], blurp: Int) -> List<Int> {

@@ -1,7 +1,8 @@
 import random
 import test_tabs { BrowserTab, css, open_tab, wait }
 import ./listening { FakeSpeaker, played }
-import ./reading { layout, notches, on_pot, on_shelf, open_puzzle, solve }
+import ./playing { open_puzzle, solve }
+import ./reading { layout, notches, on_pot, on_shelf }
 import ./speaker { Speaker }
 import ./synth
 

@@ -1,17 +1,13 @@
 import random
 import test_tabs { BrowserTab, css, open_tab, role, wait }
 import ./listening { FakeSpeaker, played }
-import ./reading { has_note, layout, notches, on_pot, on_shelf, open_puzzle }
+import ./playing { choose_lesson, open_puzzle }
+import ./reading { has_note, layout, notches, on_pot, on_shelf }
 import ./speaker { Speaker }
 
 with test_tabs, Speaker = FakeSpeaker {}
 
 const lesson_2_key = "stack/lesson/whee"
-
-fn choose_lesson(tab: BrowserTab, number: Int) {
-  tab.click("Lessons")
-  tab.click(css(".lessons a", showing: "Lesson {number} ·"))
-}
 
 test "a reload brings back each lid's place, order and turn, silently and with a note" {
   tab = open_tab("/?puzzle=12")

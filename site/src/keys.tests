@@ -1,5 +1,6 @@
 import test_tabs { css }
-import ./reading { on_pot, on_shelf, open_puzzle }
+import ./playing { open_puzzle }
+import ./reading { on_pot, on_shelf }
 
 with test_tabs
 

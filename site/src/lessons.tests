@@ -1,6 +1,6 @@
 import ./cutter { cut_puzzle }
+import ./cutting { notches_cut }
 import ./lids { Lid }
-import ./reading { notches_cut }
 import ./wheels { glaze_of }
 
 fn stack_fits(stack: [Lid], word: Word) -> Bool {

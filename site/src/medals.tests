@@ -1,11 +1,10 @@
 import test_tabs { BrowserTab, css, open_blank_tab, open_tab, wait }
 import ./listening { FakeSpeaker }
-import ./reading { has_note, on_pot, open_puzzle, solve, verdicts }
+import ./playing { choose_lesson, open_puzzle, solve }
+import ./reading { has_note, kicker, on_pot, verdicts }
 import ./speaker { Speaker }
 
 with test_tabs, Speaker = FakeSpeaker {}
-
-const first_lesson = css(".lessons:not(.tangles) li:first-child a")
 
 fn award_shown(tab: BrowserTab) -> List<Text> { tab.texts(css(".victory p")) }
 
@@ -143,7 +142,7 @@ test "a hint comes back with its stack, until Start again" {
   if each(true, false) {
     tab.reload()
   } else {
-    for label in ["Lessons", first_lesson] { tab.click(label) }
+    choose_lesson(tab, 1)
     tab.back()
   }
 
@@ -174,7 +173,9 @@ test "a peek at the curves after the last move comes back with the stack" {
 test "curves in another puzzle cost a kept stack a star only if they're still on when it comes back" {
   (are_left_on, stars) = each((false, "★★★"), (true, "★★☆"))
   tab = open_puzzle()
-  for label in ["Curves", "Lessons", first_lesson, "Stack Copper"] { tab.click(label) }
+  tab.click("Curves")
+  choose_lesson(tab, 1)
+  tab.click("Stack Copper")
   tab.back()
   tab.click("Curves")
   if not are_left_on { tab.click("Curves") }
@@ -207,8 +208,7 @@ test "a puzzle that opens as it was dealt earns its stars afresh" {
 
 test "a hint in one puzzle isn't held against the next" {
   tab = open_puzzle()
-  tab.click("Lessons")
-  tab.click(first_lesson)
+  choose_lesson(tab, 1)
   tab.click("Hint")
   tab.back()
   solve(tab)
@@ -217,7 +217,8 @@ test "a hint in one puzzle isn't held against the next" {
 
 test "the curves stay off in the next puzzle, and having seen them in the last isn't held against it" {
   tab = open_puzzle()
-  for label in ["Stack Plum", "Curves", "Lessons", first_lesson] { tab.click(label) }
+  for label in ["Stack Plum", "Curves"] { tab.click(label) }
+  choose_lesson(tab, 1)
 
   expect tab.count(css(".blurp svg")) == 0
   for label in ["Stack Copper", "Turn Copper right"] { tab.click(label) }
@@ -238,7 +239,7 @@ test "stars that were saved for a lesson are kept, whatever its lids are now" {
   tab = open_blank_tab()
   tab.store(:local, "progress", `{"medals":{"i_owe_you":"by_ear"}}`)
   tab.visit("/?puzzle=12")
-  expect tab.texts(css(".kicker"))[0].lower_ascii() == "lesson 12 of 18 · use 4 of the 6 lids"
+  expect kicker(tab) == "lesson 12 of 18 · use 4 of the 6 lids"
   for _ in 0..4 { tab.click("Hint") }
   expect award_shown(tab) == ["★☆☆ Solved with a hint"]
   tab.click("Lessons")

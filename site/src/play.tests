@@ -1,5 +1,6 @@
 import test_tabs { css, open_tab, role, wait }
-import ./reading { notches, on_pot, on_shelf, open_puzzle, solve }
+import ./playing { choose_lesson, open_puzzle, solve }
+import ./reading { kicker, notches, on_pot, on_shelf }
 
 with test_tabs
 
@@ -25,7 +26,7 @@ test "the first lesson is solved by stacking its lid and turning it, and leads t
 
 test "a spare lid on top of the solution spoils it" {
   tab = open_puzzle()
-  expect tab.texts(css(".kicker"))[0].lower_ascii() == "a made-up word · use 3 of the 4 lids"
+  expect kicker(tab) == "a made-up word · use 3 of the 4 lids"
   solve(tab)
   expect tab.texts(css(".victory q")) == ["oo-ah-ee"]
   tab.click("Stack Cobalt")
@@ -36,10 +37,9 @@ test "a smaller lesson can be chosen while a larger puzzle is still speaking" {
   tab = open_puzzle()
   solve(tab)
   wait(1700ms)
-  tab.click("Lessons")
-  tab.click(css(".lessons a", showing: "Lesson 2 · 2 lids"))
+  choose_lesson(tab, 2)
   expect tab.count(role(:dialog)) == 0
-  expect tab.texts(css(".kicker"))[0].lower_ascii() == "lesson 2 of 18 · use 2 lids"
+  expect kicker(tab) == "lesson 2 of 18 · use 2 lids"
   expect tab.count(css(".stacked")) == 0
 }
 
@@ -67,8 +67,7 @@ test "a link opens even if its lids take over a thousand tries, or its seed is h
 
 test "the last lesson can be said again, and leads to a made-up word" {
   tab = open_tab("/")
-  tab.click("Lessons")
-  tab.click(css(".lessons a", showing: "Lesson 18 · 4 lids"))
+  choose_lesson(tab, 18)
   for _ in 0..4 { tab.click("Hint") }
   tab.click("Say it again")
   expect tab.texts(css(".from-mud")) == ["Who are you?"]
@@ -77,7 +76,7 @@ test "the last lesson can be said again, and leads to a made-up word" {
 
 test "a tangle's link opens its lids, says what it is, and can be solved" {
   tab = open_tab("/?puzzle=oo-ah-ee-er.4.t.7")
-  expect tab.texts(css(".kicker"))[0].lower_ascii() == "a made-up word · a tangle · use 4 lids"
+  expect kicker(tab) == "a made-up word · a tangle · use 4 lids"
   expect notches(tab, "copper") == ["10000003", "03104000", "00000000", "00026311"]
   expect tab.count(role(:alert)) == 0
   for _ in 0..4 { tab.click("Hint") }
@@ -92,9 +91,8 @@ test "a link with no tangle says so, and opens the lesson that a bad link would"
 
   tab.click("Hint")
   tab.reload()
-  expect tab.texts(css(".kicker"))[0].lower_ascii().starts_with("lesson 2 ")
-  tab.click("Lessons")
-  tab.click(css(".lessons a", showing: "Lesson 4 · 3 lids"))
+  expect kicker(tab).starts_with("lesson 2 ")
+  choose_lesson(tab, 4)
   expect tab.count(role(:alert)) == 0
   tab.back()
   expect tab.count(role(:alert)) == 1 and tab.texts(css("header em")) == ["oo, ee"]
@@ -111,7 +109,7 @@ test "lesson 12 leads on to the tangles, which have their own heading and a part
   expect not tab.has_text(css(".tip"), "last")
   for _ in 0..4 { tab.click("Hint") }
   tab.click("Next lesson")
-  expect tab.texts(css(".kicker"))[0].lower_ascii() == "lesson 13 of 18 · a tangle · use 3 lids"
+  expect kicker(tab) == "lesson 13 of 18 · a tangle · use 3 lids"
 
   tab.click("Lessons")
   expect tab.texts(css(".panel h3")) == ["Tangles"] and tab.count(css(".lessons a")) == 18

@@ -1,5 +1,6 @@
 import test_tabs { BoundingBox, BrowserTab, css, wait }
-import ./reading { notches, on_pot, on_shelf, open_on_device, open_puzzle, solve, verdicts }
+import ./playing { open_on_device, open_puzzle, solve }
+import ./reading { notches, on_pot, on_shelf, verdicts }
 
 with test_tabs
 

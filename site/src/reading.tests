@@ -1,26 +1,8 @@
-// Helpers that read a puzzle's figures back, most of them from the page.
-import test_tabs { BrowserTab, css, open_blank_tab, open_tab }
-import ./cutter { Recipe, cut_puzzle }
+// Helpers that read back what the page shows.
+import test_tabs { BrowserTab, css }
 
-// This puzzle is "oo ah ee". Its solution has Copper turned twice, Straw as it is and Plum turned
-// once, and Cobalt is a spare.
-pub fn open_puzzle() -> BrowserTab { open_tab("/?puzzle=oo-ah-ee.3.1.7") }
-
-pub fn open_on_device(address: Str, width: Int, height: Int, has_touch: Bool) -> BrowserTab {
-  tab = open_blank_tab()
-  if has_touch { tab.add_touch_screen() }
-  tab.resize(width, height)
-  tab.visit(address)
-  tab
-}
-
-pub fn solve(tab: BrowserTab) {
-  for label in [
-    "Stack Copper", "Turn Copper left", "Stack Straw", "Stack Plum", "Turn Plum right",
-  ] {
-    tab.click(label)
-  }
-}
+// The line above the task, which the style sheet puts in capitals.
+pub fn kicker(tab: BrowserTab) -> Text { tab.texts(css(".kicker"))[0].lower_ascii() }
 
 pub fn on_pot(tab: BrowserTab) -> List<Text> { tab.texts(css(".on-pot .lid b")) }
 
@@ -39,10 +21,4 @@ pub fn verdicts(tab: BrowserTab) -> List<Text> { tab.texts(css(".verdict small")
 pub fn notches(tab: BrowserTab, glaze: Str) -> List<Text> {
   digits = tab.texts(css(".lid-{glaze} .digits span"))
   List.filled_by(digits.size / 8, i => digits[i * 8..i * 8 + 8].join(""))
-}
-
-// Each lid that a recipe gives, as a run of digits for each of its sectors.
-pub fn notches_cut(recipe: Recipe) -> List<Text> {
-  cut = cut_puzzle(recipe) else panic("no fair puzzle was found")
-  cut.lids.map(lid => lid.sectors.map(sector => sector.map(notch => "{notch}").join("")).join(" "))
 }

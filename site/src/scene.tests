@@ -1,5 +1,5 @@
 import test_tabs { BrowserTab, css, role, wait }
-import ./reading { open_puzzle, solve }
+import ./playing { open_puzzle, solve }
 
 with test_tabs
 

@@ -1,5 +1,6 @@
 import test_tabs { BrowserTab, css, wait }
-import ./reading { notches, on_shelf, open_puzzle }
+import ./playing { open_puzzle }
+import ./reading { notches, on_shelf }
 
 with test_tabs
 

@@ -2,7 +2,8 @@ import random
 import test_tabs { BrowserTab, css, open_tab, wait }
 import ./lessons { Lesson }
 import ./listening { FakeSpeaker, played }
-import ./reading { notches, on_pot, on_shelf, open_puzzle, solve }
+import ./playing { open_puzzle, solve }
+import ./reading { notches, on_pot, on_shelf }
 import ./vowels
 
 test "a right attempt is the target's sound, sample for sample, and a wrong one isn't"

@@ -1,6 +1,7 @@
 import test_tabs { BrowserTab, css, open_tab, role, wait }
 import ./listening { FakeSpeaker, played }
-import ./reading { notches, on_pot, on_shelf, open_puzzle, solve }
+import ./playing { open_puzzle, solve }
+import ./reading { kicker, notches, on_pot, on_shelf }
 import ./speaker { Speaker }
 import ./synth
 
@@ -16,7 +17,7 @@ test "a word of one's own gets its lids, and its link gives a friend the same on
   tab.type("Spare lids", "2")
   tab.click("Cut the lids")
   expect tab.texts(css(".blurp b")) == ["er", "aa"]
-  expect tab.texts(css(".kicker"))[0].lower_ascii() == "a made-up word · use 1 of the 3 lids"
+  expect kicker(tab) == "a made-up word · use 1 of the 3 lids"
 
   tab.click("Copy the link")
   expect (tab.copied() else "").ends_with(tab.address())
@@ -64,8 +65,6 @@ test "a vowel's key cuts off the mud, and is silent when the sound is off"
   for label in ["Close", "Sound", "Your own word", "Add ah"] { tab.click(label) }
   expect played() == [synth.speak([Vowel.oo.losses])]
 }
-
-fn kicker(tab: BrowserTab) -> Text { tab.texts(css(".kicker"))[0].lower_ascii() }
 
 fn ask_for_tangle(tab: BrowserTab, vowels: Str) {
   for label in ["Your own word", "Tangle"] { tab.click(label) }
