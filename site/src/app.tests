@@ -1,5 +1,5 @@
 import test_tabs { BoundingBox, BrowserTab, css, open_tab, wait }
-import ./playing { open_on_device }
+import ./playing { click_each, open_on_device }
 import ./reading { has_note }
 
 with test_tabs
@@ -94,9 +94,7 @@ test "at 1280 by 800, all six lids of lesson 12 show without scrolling, wherever
 
 test "they still show with the note on a stack that came back, and stay put when it goes" {
   tab = open_tab("/?puzzle=12")
-  for label in ["Stack Copper", "Turn Copper right", "Stack Straw", "Turn Chalk left"] {
-    tab.click(label)
-  }
+  click_each(tab, ["Stack Copper", "Turn Copper right", "Stack Straw", "Turn Chalk left"])
 
   tab.reload()
   expect_every_lid_in_sight(tab)

@@ -1,6 +1,6 @@
 import random
 import test_tabs { BoundingBox, BrowserTab, css, open_tab }
-import ./playing { open_puzzle }
+import ./playing { click_each, open_puzzle }
 import ./reading { on_shelf }
 
 with test_tabs
@@ -23,9 +23,7 @@ test "a chart marks which bands are cut too little or too much, and says the sam
 
 test "a blurp is captioned as like a vowel if the pot's own slope hides the difference" {
   tab = open_tab("/?puzzle=5")
-  for label in ["Turn Cobalt right", "Turn Straw right", "Stack Cobalt", "Stack Straw"] {
-    tab.click(label)
-  }
+  click_each(tab, ["Turn Cobalt right", "Turn Straw right", "Stack Cobalt", "Stack Straw"])
 
   expect tab.texts(css(".verdict q")) == ["ah-ish", "blurp", "er-ish"]
 }
@@ -34,9 +32,7 @@ test "a blurp is captioned as like a vowel if the pot's own slope hides the diff
 // steps and only 9.2 dB from "oo" by ear.
 test "a blurp is captioned as the vowel that it sounds like, though another is fewer steps away" {
   tab = open_tab("/?puzzle=2")
-  for label in ["Turn Copper right", "Turn Cobalt right", "Stack Copper", "Stack Cobalt"] {
-    tab.click(label)
-  }
+  click_each(tab, ["Turn Copper right", "Turn Cobalt right", "Stack Copper", "Stack Cobalt"])
 
   expect tab.texts(css(".verdict q"))[0] == "oo-ish"
 }
@@ -125,7 +121,7 @@ test "only a chart whose numbers would run together has more lines" {
 
   // The second chart now ends in -13, -11 and -10.
   height = tab.bounding_box(css(".charts")).height
-  for label in ["Turn Chalk right", "Stack Chalk"] { tab.click(label) }
+  click_each(tab, ["Turn Chalk right", "Stack Chalk"])
   expect lines_used(tab) == [2, 3, 2, 2, 2] and tab.bounding_box(css(".charts")).height == height
   expect_numbers_apart(tab)
 }
@@ -133,9 +129,7 @@ test "only a chart whose numbers would run together has more lines" {
 test "a chart's last number doesn't run into the next chart's first" {
   tab = open_tab("/?puzzle=ah-aa-oo-ah.4.2.10")
   tab.resize(390, 800)
-  for label in ["Turn Cobalt left", "Turn Plum left", "Turn Plum left", "Turn Chalk right"] {
-    tab.click(label)
-  }
+  click_each(tab, ["Turn Cobalt left", "Turn Plum left", "Turn Plum left", "Turn Chalk right"])
 
   for title in ["Cobalt", "Plum", "Chalk"] { tab.click("Stack {title}") }
   expect tab.texts(css(".to-cut span"))[8..17].join(" ") == "3 2 · 3 · -3 · -8 -10"

@@ -1,7 +1,7 @@
 import random
 import test_tabs { BrowserTab, css, open_tab, wait }
 import ./listening { FakeSpeaker, played }
-import ./playing { open_puzzle, solve }
+import ./playing { click_each, open_puzzle, solve }
 import ./reading { layout, notches, on_pot, on_shelf }
 import ./speaker { Speaker }
 import ./synth
@@ -20,19 +20,19 @@ test "Undo goes back to the start but keeps the help, and Start again earns the 
   tab.click("Curves")
   dealt = layout(tab)
   expect tab.is_disabled("Undo")
-  for label in ["Turn Copper right", "Stack Copper", "Hint"] { tab.click(label) }
+  click_each(tab, ["Turn Copper right", "Stack Copper", "Hint"])
   for _ in 0..3 { tab.click("Undo") }
   expect layout(tab) == dealt and on_pot(tab) == [] and tab.is_disabled("Undo")
 
   moves = ["Stack Copper", "Turn Cobalt right", "Stack Cobalt"]
-  for label in moves { tab.click(label) }
+  click_each(tab, moves)
   expect tab.texts(css(".victory .stars")) == ["★☆☆"]
   tab.click("Undo")
   expect tab.count(css(".victory")) == 0 and saved_stars(tab) == ["★☆☆"]
 
   tab.click("Start again")
   expect layout(tab) == dealt and tab.is_disabled("Undo")
-  for label in moves { tab.click(label) }
+  click_each(tab, moves)
   expect tab.texts(css(".victory .stars")) == ["★★★"] and saved_stars(tab) == ["★★★"]
 }
 
@@ -93,7 +93,7 @@ test "undoing a move that spoiled the word says it again, with the stars that it
   tab = open_puzzle()
   tab.click("Curves")
   solve(tab)
-  for label in ["Stack Cobalt", "Hint", "Undo", "Undo"] { tab.click(label) }
+  click_each(tab, ["Stack Cobalt", "Hint", "Undo", "Undo"])
   wait(3s)
   expect tab.texts(css(".victory .stars")) == ["★★★"] and played().size == 2
 }
@@ -108,7 +108,7 @@ test "Undo takes away a hint's note" {
 
 test "Start again cuts the sound short, and keeps a lesson's best stars" {
   tab = open_tab("/")
-  for label in ["Stack Copper", "Turn Copper right", "Start again"] { tab.click(label) }
+  click_each(tab, ["Stack Copper", "Turn Copper right", "Start again"])
   wait(5s)
   expect played().is_empty() and notches(tab, "copper")[0] == "32003534"
   tab.click("Hint")
@@ -117,7 +117,7 @@ test "Start again cuts the sound short, and keeps a lesson's best stars" {
 
 test "another puzzle has nothing to undo" {
   tab = open_tab("/")
-  for label in ["Hint", "Next lesson"] { tab.click(label) }
+  click_each(tab, ["Hint", "Next lesson"])
   expect tab.is_disabled("Undo")
 }
 
@@ -135,7 +135,7 @@ test "both have keys, and Undo's is no move when there's nothing to undo" {
 
 test "the keys still work once Undo has disabled itself with the focus on it" {
   tab = open_tab("/")
-  for label in ["Stack Copper", "Undo"] { tab.click(label) }
+  click_each(tab, ["Stack Copper", "Undo"])
 
   // Asking about the layout runs this in Chromium, which treats a disabled button's keys its own
   // way.

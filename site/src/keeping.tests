@@ -1,7 +1,7 @@
 import random
 import test_tabs { BrowserTab, css, open_tab, role, wait }
 import ./listening { FakeSpeaker, played }
-import ./playing { choose_lesson, open_puzzle }
+import ./playing { choose_lesson, click_each, open_puzzle }
 import ./reading { has_note, layout, notches, on_pot, on_shelf }
 import ./speaker { Speaker }
 
@@ -11,9 +11,7 @@ const lesson_2_key = "stack/lesson/whee"
 
 test "a reload brings back each lid's place, order and turn, silently and with a note" {
   tab = open_tab("/?puzzle=12")
-  for label in ["Stack Copper", "Turn Copper right", "Stack Straw", "Turn Chalk left"] {
-    tab.click(label)
-  }
+  click_each(tab, ["Stack Copper", "Turn Copper right", "Stack Straw", "Turn Chalk left"])
 
   wait(5s)
   expect not has_note(tab) and played().size == 1
@@ -35,7 +33,7 @@ test "each lesson keeps its own stack until it's solved" {
   wait(5s)
   expect on_pot(tab) == ["Copper"] and has_note(tab) and played().is_empty()
 
-  for label in ["Turn Cobalt right", "Stack Cobalt"] { tab.click(label) }
+  click_each(tab, ["Turn Cobalt right", "Stack Cobalt"])
   expect tab.texts(css(".victory q")) == ["Whee!"]
   tab.reload()
   expect on_pot(tab) == [] and not has_note(tab)
@@ -46,7 +44,7 @@ test "each lesson keeps its own stack until it's solved" {
 test "Undo goes back only to the stack that came back, and Start again forgets it" {
   tab = open_tab("/?puzzle=13")
   dealt = layout(tab)
-  for label in ["Stack Copper", "Stack Cobalt", "Undo"] { tab.click(label) }
+  click_each(tab, ["Stack Copper", "Stack Cobalt", "Undo"])
   tab.reload()
   expect on_pot(tab) == ["Copper"] and tab.is_disabled("Undo") and has_note(tab)
   tab.click("Stack Straw")
@@ -63,7 +61,7 @@ test "the note outlasts whatever isn't a move, but not Start again" {
   tab = open_puzzle()
   tab.click("Stack Plum")
   tab.reload()
-  for label in ["Hear the mud", "Compare blurp 1, oo", "Curves", "Sound"] { tab.click(label) }
+  click_each(tab, ["Hear the mud", "Compare blurp 1, oo", "Curves", "Sound"])
   tab.press("u")
   expect has_note(tab) and tab.is_visible("Copy the link")
   tab.click("Start again")
@@ -73,14 +71,14 @@ test "the note outlasts whatever isn't a move, but not Start again" {
 test "lids that are back as they were dealt get no note" {
   tab = open_tab("/?puzzle=2")
   (first, second) = each(("Stack Cobalt", "Undo"), ("Turn Cobalt left", "Turn Cobalt left"))
-  for label in [first, second] { tab.click(label) }
+  click_each(tab, [first, second])
   tab.reload()
   expect on_shelf(tab) == ["Copper", "Cobalt"] and not has_note(tab)
 }
 
 test "a puzzle that was solved and then spoiled is kept" {
   tab = open_tab("/?puzzle=1")
-  for label in ["Stack Copper", "Turn Copper right", "Undo"] { tab.click(label) }
+  click_each(tab, ["Stack Copper", "Turn Copper right", "Undo"])
   tab.reload()
   expect on_pot(tab) == ["Copper"] and has_note(tab) and tab.count(css(".victory")) == 0
 }
@@ -94,7 +92,7 @@ test "a lesson has one stack, whichever address opens it" {
 
 test "a restack and a drag that's cut short by the reload are kept too" {
   tab = open_puzzle()
-  for label in ["Stack Plum", "Stack Copper"] { tab.click(label) }
+  click_each(tab, ["Stack Plum", "Stack Copper"])
   tab.press_in("Move Copper", "space")
   for key in ["down", "space"] { tab.press(key) }
   tab.reload()
@@ -280,7 +278,7 @@ test "in random play in two tabs, each lesson opens as it was last left" {
 test "a damaged stack opens as it was dealt, and costs nothing else that's saved" {
   set_time_limit(120s)
   tab = open_tab("/?puzzle=1")
-  for label in ["Hint", "Curves", "Sound"] { tab.click(label) }
+  click_each(tab, ["Hint", "Curves", "Sound"])
   for (number, label) in [(12, "Stack Moss"), (13, "Stack Straw"), (3, "Stack Copper")] {
     choose_lesson(tab, number)
     tab.click(label)
@@ -327,7 +325,7 @@ test "with the storage full, play goes on, and a stack that's out of date doesn'
   tab.reload()
   expect on_pot(tab) == [] and not has_note(tab)
 
-  for label in ["Stack Copper", "Turn Cobalt right", "Stack Cobalt"] { tab.click(label) }
+  click_each(tab, ["Stack Copper", "Turn Cobalt right", "Stack Cobalt"])
   expect tab.texts(css(".victory q")) == ["Whee!"]
   choose_lesson(tab, 13)
   expect on_pot(tab) == ["Straw"]

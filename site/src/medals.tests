@@ -1,6 +1,6 @@
 import test_tabs { BrowserTab, css, open_blank_tab, open_tab, wait }
 import ./listening { FakeSpeaker }
-import ./playing { choose_lesson, open_puzzle, solve }
+import ./playing { choose_lesson, click_each, open_puzzle, solve }
 import ./reading { has_note, kicker, on_pot, verdicts }
 import ./speaker { Speaker }
 
@@ -25,13 +25,13 @@ test "solving by ear earns three stars, which looking afterward doesn't take awa
   expect tab.count(css(".blurp svg, .to-cut")) == 0
   expect verdicts(tab) == ["not yet", "not yet", "not yet"]
   solve(tab)
-  for label in ["Curves", "Lift Plum", "Stack Plum"] { tab.click(label) }
+  click_each(tab, ["Curves", "Lift Plum", "Stack Plum"])
   expect award_shown(tab) == ["★★★ Solved with no hints or curves"]
 }
 
 test "the Sound switch costs no star, from this tab or another" {
   (tab, other) = (open_tab("/"), open_tab("/"))
-  for label in ["Curves", "Sound", "Stack Copper", "Sound"] { tab.click(label) }
+  click_each(tab, ["Curves", "Sound", "Stack Copper", "Sound"])
   other.click("Sound")
   tab.click("Turn Copper right")
   expect award_shown(tab) == ["★★★ Solved with no hints or curves"]
@@ -39,23 +39,21 @@ test "the Sound switch costs no star, from this tab or another" {
 
 test "a peek at the curves between two moves counts" {
   tab = open_puzzle()
-  for label in ["Curves", "Stack Cobalt", "Curves", "Curves", "Lift Cobalt"] { tab.click(label) }
+  click_each(tab, ["Curves", "Stack Cobalt", "Curves", "Curves", "Lift Cobalt"])
   solve(tab)
   expect award_shown(tab) == ["★★☆ Solved with no hints"]
 }
 
 test "a peek counts while the pot is bare, too" {
   tab = open_tab("/")
-  for label in ["Curves", "Turn Copper right", "Curves", "Curves", "Stack Copper"] {
-    tab.click(label)
-  }
+  click_each(tab, ["Curves", "Turn Copper right", "Curves", "Curves", "Stack Copper"])
 
   expect award_shown(tab) == ["★★☆ Solved with no hints"]
 }
 
 test "a peek counts when it's another tab that switches the curves on" {
   (tab, other) = (open_tab("/"), open_tab("/"))
-  for label in ["Curves", "Stack Copper"] { tab.click(label) }
+  click_each(tab, ["Curves", "Stack Copper"])
   other.click("Curves")
   expect tab.count(css(".blurp svg")) == 3
   other.click("Curves")
@@ -67,7 +65,7 @@ test "dragging a lid onto the pot is a move, and one that solves the lesson earn
   tab = open_tab("/")
   tab.drag("Move Copper", css(".on-pot ul"))
   wait(1s)
-  for label in ["Curves", "Lift Copper", "Turn Copper right"] { tab.click(label) }
+  click_each(tab, ["Curves", "Lift Copper", "Turn Copper right"])
   tab.drag("Move Copper", css(".on-pot ul"))
   wait(1s)
   expect award_shown(tab) == ["★★☆ Solved with no hints"]
@@ -138,7 +136,7 @@ test "a hint finishes whichever right answer the player is one lid from" {
 
 test "a hint comes back with its stack, until Start again" {
   tab = open_tab("/?puzzle=2")
-  for label in ["Curves", "Hint"] { tab.click(label) }
+  click_each(tab, ["Curves", "Hint"])
   if each(true, false) {
     tab.reload()
   } else {
@@ -146,11 +144,11 @@ test "a hint comes back with its stack, until Start again" {
     tab.back()
   }
 
-  for label in ["Turn Cobalt right", "Stack Cobalt"] { tab.click(label) }
+  click_each(tab, ["Turn Cobalt right", "Stack Cobalt"])
   expect award_shown(tab) == ["★☆☆ Solved with a hint"]
-  for label in ["Start again", "Stack Copper"] { tab.click(label) }
+  click_each(tab, ["Start again", "Stack Copper"])
   tab.reload()
-  for label in ["Turn Cobalt right", "Stack Cobalt"] { tab.click(label) }
+  click_each(tab, ["Turn Cobalt right", "Stack Cobalt"])
   expect award_shown(tab) == ["★★★ Solved with no hints or curves"]
 }
 
@@ -158,13 +156,13 @@ test "a hint still leaves one star after two reloads with the curves on" {
   tab = open_tab("/?puzzle=2")
   tab.click("Hint")
   for _ in 0..2 { tab.reload() }
-  for label in ["Turn Cobalt right", "Stack Cobalt"] { tab.click(label) }
+  click_each(tab, ["Turn Cobalt right", "Stack Cobalt"])
   expect award_shown(tab) == ["★☆☆ Solved with a hint"]
 }
 
 test "a peek at the curves after the last move comes back with the stack" {
   tab = open_tab("/?puzzle=1")
-  for label in ["Curves", "Stack Copper", "Curves", "Curves"] { tab.click(label) }
+  click_each(tab, ["Curves", "Stack Copper", "Curves", "Curves"])
   tab.reload()
   tab.click("Turn Copper right")
   expect award_shown(tab) == ["★★☆ Solved with no hints"]
@@ -188,21 +186,21 @@ test "curves in another puzzle cost a kept stack a star only if they're still on
 
 test "the curves' switch doesn't change which tab's stack is kept, or give it the other's hint" {
   (tab, other) = (open_tab("/?puzzle=2"), open_tab("/?puzzle=2"))
-  for label in ["Curves", "Hint"] { tab.click(label) }
+  click_each(tab, ["Curves", "Hint"])
   other.click("Stack Cobalt")
   other.close()
-  for label in ["Curves", "Curves"] { tab.click(label) }
+  click_each(tab, ["Curves", "Curves"])
   tab.reload()
   expect on_pot(tab) == ["Cobalt"]
-  for label in ["Turn Cobalt right", "Stack Copper"] { tab.click(label) }
+  click_each(tab, ["Turn Cobalt right", "Stack Copper"])
   expect award_shown(tab) == ["★★☆ Solved with no hints"]
 }
 
 test "a puzzle that opens as it was dealt earns its stars afresh" {
   tab = open_tab("/?puzzle=2")
-  for label in ["Hint", "Undo", "Curves"] { tab.click(label) }
+  click_each(tab, ["Hint", "Undo", "Curves"])
   tab.reload()
-  for label in ["Stack Copper", "Turn Cobalt right", "Stack Cobalt"] { tab.click(label) }
+  click_each(tab, ["Stack Copper", "Turn Cobalt right", "Stack Cobalt"])
   expect award_shown(tab) == ["★★★ Solved with no hints or curves"]
 }
 
@@ -217,11 +215,11 @@ test "a hint in one puzzle isn't held against the next" {
 
 test "the curves stay off in the next puzzle, and having seen them in the last isn't held against it" {
   tab = open_puzzle()
-  for label in ["Stack Plum", "Curves"] { tab.click(label) }
+  click_each(tab, ["Stack Plum", "Curves"])
   choose_lesson(tab, 1)
 
   expect tab.count(css(".blurp svg")) == 0
-  for label in ["Stack Copper", "Turn Copper right"] { tab.click(label) }
+  click_each(tab, ["Stack Copper", "Turn Copper right"])
   expect award_shown(tab) == ["★★★ Solved with no hints or curves"]
 }
 
@@ -268,15 +266,13 @@ test "a player with stars in lessons 1 to 12 keeps them, and starts at the first
 
 test "pressing a card while the curves show costs no star" {
   tab = open_tab("/")
-  for label in [
+  click_each(tab, [
     "Compare blurp 1, oo",
     "Curves",
     "Stack Copper",
     "Compare blurp 2, ah",
     "Turn Copper right",
-  ] {
-    tab.click(label)
-  }
+  ])
 
   expect award_shown(tab) == ["★★★ Solved with no hints or curves"]
 }

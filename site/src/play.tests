@@ -1,5 +1,5 @@
 import test_tabs { css, open_tab, role, wait }
-import ./playing { choose_lesson, open_puzzle, solve }
+import ./playing { choose_lesson, click_each, open_puzzle, solve }
 import ./reading { kicker, notches, on_pot, on_shelf }
 
 with test_tabs
@@ -115,6 +115,6 @@ test "lesson 12 leads on to the tangles, which have their own heading and a part
   expect tab.texts(css(".panel h3")) == ["Tangles"] and tab.count(css(".lessons a")) == 18
   expect tab.texts(css("h3 + .lessons b"))
     == ["oo er eh ee", "oh oo ah oo", "ah ee oo eh ee", "ah ee er", "eh er ee ah", "oo ah er ee oo"]
-  for label in ["Close", "How to play"] { tab.click(label) }
+  click_each(tab, ["Close", "How to play"])
   expect tab.has_text(css(".panel"), "Each lid alone fits at two turns or more")
 }

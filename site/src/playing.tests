@@ -13,12 +13,14 @@ pub fn open_on_device(address: Str, width: Int, height: Int, has_touch: Bool) ->
   tab
 }
 
+pub fn click_each(tab: BrowserTab, targets: [Str]) {
+  for target in targets { tab.click(target) }
+}
+
 pub fn solve(tab: BrowserTab) {
-  for label in [
+  click_each(tab, [
     "Stack Copper", "Turn Copper left", "Stack Straw", "Stack Plum", "Turn Plum right",
-  ] {
-    tab.click(label)
-  }
+  ])
 }
 
 pub fn choose_lesson(tab: BrowserTab, number: Int) {

@@ -1,5 +1,5 @@
 import test_tabs { BrowserTab, css, wait }
-import ./playing { open_puzzle }
+import ./playing { click_each, open_puzzle }
 import ./reading { notches, on_shelf }
 
 with test_tabs
@@ -85,7 +85,7 @@ test "whatever happens during a drag, no lid turns unless the press that's down 
   (target, x, y) = each((css(".lid-copper .rim"), 200.0, 20.0), (css(".scene svg"), 230.0, 340.0))
   keys = each("t", "s 1", "s 1 s 1", "s 2", "s 4 s 4")
   tab = open_puzzle()
-  for label in ["Stack Copper", "Stack Plum"] { tab.click(label) }
+  click_each(tab, ["Stack Copper", "Stack Plum"])
   wait(1s)
   tab.point_at(target, x, y)
   tab.pointer_down()

@@ -2,7 +2,7 @@ import random
 import test_tabs { BrowserTab, css, open_tab, wait }
 import ./lessons { Lesson }
 import ./listening { FakeSpeaker, played }
-import ./playing { open_puzzle, solve }
+import ./playing { click_each, open_puzzle, solve }
 import ./reading { notches, on_pot, on_shelf }
 import ./vowels
 
@@ -39,9 +39,7 @@ test "in every lesson, the solved mud sounds just like the frog, and then says t
 
 test "a key or a poke plays the same sound as the button" with test_tabs, Speaker = FakeSpeaker {} {
   tab = open_puzzle()
-  for label in ["Stack Plum", "Hear the target", "Hear the mud", css(".frog"), css(".pot")] {
-    tab.click(label)
-  }
+  click_each(tab, ["Stack Plum", "Hear the target", "Hear the mud", css(".frog"), css(".pot")])
 
   for key in ["t", "m"] { tab.press(key) }
   [target, mud, ..] = played() else panic("the buttons should have played")
@@ -143,7 +141,7 @@ test "the sound can be switched off when nothing can be saved"
     with test_tabs, Speaker = FakeSpeaker {} {
   tab = open_puzzle()
   tab.set_storage_full(true)
-  for label in ["Sound", "Hear the target"] { tab.click(label) }
+  click_each(tab, ["Sound", "Hear the target"])
   expect not tab.is_checked("Sound") and played().is_empty()
 }
 
@@ -180,12 +178,12 @@ test "each chart lights up in its turn, and a new sound starts from the first" w
 test "a card plays its blurp of the target and then of the mud, and that's no move"
     with test_tabs, Speaker = FakeSpeaker {} {
   tab = open_tab("/")
-  for label in ["Curves", "Stack Copper", "Compare blurp 1, oo"] { tab.click(label) }
+  click_each(tab, ["Curves", "Stack Copper", "Compare blurp 1, oo"])
   wait(5s)
   heard = [synth.speak([vowels.Vowel.oo.losses]), synth.speak([vowels.Vowel.ah.losses])]
   expect played() == heard
 
-  for label in ["Sound", "Compare blurp 1, oo"] { tab.click(label) }
+  click_each(tab, ["Sound", "Compare blurp 1, oo"])
   wait(5s)
   expect played() == heard
   tab.click("Undo")
@@ -208,7 +206,7 @@ test "a card shows whose blurp is playing, and answers to the keyboard"
 test "a move cuts a card's blurps short, so the mud's old sound isn't played"
     with test_tabs, Speaker = FakeSpeaker {} {
   tab = open_puzzle()
-  for label in ["Compare blurp 2, ah", "Stack Copper"] { tab.click(label) }
+  click_each(tab, ["Compare blurp 2, ah", "Stack Copper"])
   wait(5s)
   expect played() == [synth.speak([vowels.Vowel.ah.losses]), synth.speak(losses_shown(tab))]
 }

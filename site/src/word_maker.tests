@@ -1,6 +1,6 @@
 import test_tabs { BrowserTab, css, open_tab, role, wait }
 import ./listening { FakeSpeaker, played }
-import ./playing { open_puzzle, solve }
+import ./playing { click_each, open_puzzle, solve }
 import ./reading { kicker, notches, on_pot, on_shelf }
 import ./speaker { Speaker }
 import ./synth
@@ -9,9 +9,7 @@ with test_tabs
 
 test "a word of one's own gets its lids, and its link gives a friend the same ones" {
   tab = open_tab("/")
-  for label in ["Your own word", "Add er", "Add oh", "Remove the last vowel", "Add aa"] {
-    tab.click(label)
-  }
+  click_each(tab, ["Your own word", "Add er", "Add oh", "Remove the last vowel", "Add aa"])
 
   tab.type("Lids to stack", "1")
   tab.type("Spare lids", "2")
@@ -37,7 +35,7 @@ test "a word needs two vowels, and can't have more than five" {
 
 test "leaving the form half filled keeps the puzzle as it was" {
   tab = open_puzzle()
-  for label in ["Stack Plum", "Your own word", "Add oo", "Add ah"] { tab.click(label) }
+  click_each(tab, ["Stack Plum", "Your own word", "Add oo", "Add ah"])
   tab.press("escape")
   expect tab.count(role(:dialog)) == 0 and on_shelf(tab) == ["Copper", "Cobalt", "Straw"]
 }
@@ -52,7 +50,7 @@ test "a solved word leads to another of the same size" {
 test "each vowel's key plays that vowel alone" with Speaker = FakeSpeaker {} {
   (first, second) = (Vowel.er, Vowel.all[each(0..7)])
   tab = open_tab("/")
-  for label in ["Your own word", "Add {first.name}", "Add {second.name}"] { tab.click(label) }
+  click_each(tab, ["Your own word", "Add {first.name}", "Add {second.name}"])
   expect played() == [synth.speak([first.losses]), synth.speak([second.losses])]
   expect Speaker.wake.calls.size == 2
 }
@@ -60,14 +58,14 @@ test "each vowel's key plays that vowel alone" with Speaker = FakeSpeaker {} {
 test "a vowel's key cuts off the mud, and is silent when the sound is off"
     with Speaker = FakeSpeaker {} {
   tab = open_puzzle()
-  for label in ["Stack Plum", "Your own word", "Add oo"] { tab.click(label) }
+  click_each(tab, ["Stack Plum", "Your own word", "Add oo"])
   wait(5s)
-  for label in ["Close", "Sound", "Your own word", "Add ah"] { tab.click(label) }
+  click_each(tab, ["Close", "Sound", "Your own word", "Add ah"])
   expect played() == [synth.speak([Vowel.oo.losses])]
 }
 
 fn ask_for_tangle(tab: BrowserTab, vowels: Str) {
-  for label in ["Your own word", "Tangle"] { tab.click(label) }
+  click_each(tab, ["Your own word", "Tangle"])
   for name in vowels.split(' ') { tab.click("Add {name}") }
   tab.type("Lids to stack", "4")
   tab.click("Cut the lids")
