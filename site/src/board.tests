@@ -1,28 +1,7 @@
-import ./cutter { Recipe, cut_puzzle }
-
-type LidId = Int where 0 <= it < 4
-type Step = toggle(LidId) | turn(LidId, i8) | move(LidId, Bool, LidId?)
-
-fn new_board() -> Board {
-  recipe = Recipe { word: [:oo, :ah, :ee], needed: 3, spares: 1, seed: 7 }
-  Board(cut_puzzle(recipe) else panic("no puzzle"))
-}
-
-fn board_after(steps: [Step]) -> Board {
-  var board = new_board()
-  for step in steps {
-    match step {
-      :toggle(id) => board.toggle(id)
-      :turn(id, clicks) => board.turn(id, clicks)
-      :move(id, is_on_pot, above) => board.move(id, is_on_pot, above.map(other => Int(other)))
-    }
-  }
-
-  board
-}
+import ./cutting { Step, board_after }
 
 test "a new board has every lid on the shelf" {
-  board = new_board()
+  board = board_after([])
   expect board.on_shelf() == [0, 1, 2, 3] and board.on_pot() == []
   expect not board.is_solved()
 }

@@ -1,5 +1,5 @@
 import sim
-import ./cutting { notches_cut }
+import ./cutting { notches_cut, puzzle_for }
 import ./lessons
 
 // These add up the notches and judge the result by themselves, without the code that they check.
@@ -50,7 +50,7 @@ fn setting_number(cut: Puzzle, number: Int) -> List<Int?> {
 }
 
 fn expect_fair_puzzle(recipe: Recipe) {
-  cut = cut_puzzle(recipe) else panic("no fair puzzle was found")
+  cut = puzzle_for(recipe)
   expect cut.word == recipe.word
   expect cut.lids.size == recipe.needed + recipe.spares
   expect cut.lids.all(lid => lid.sectors.size == recipe.word.size)
@@ -148,7 +148,7 @@ test "a hard link's unfair sets are dropped early, so it costs under 30 searches
 
 test "no lid is left without a notch, though this seed's first fair set had one" {
   recipe = Recipe { word: [:ah, :aa], needed: 4, spares: 0, seed: 87 }
-  cut = cut_puzzle(recipe) else panic("no fair puzzle was found")
+  cut = puzzle_for(recipe)
   expect cut.lids.all(lid => lid.sectors.any(sector => sector.any(notch => notch > 0)))
 }
 
@@ -169,7 +169,7 @@ fn plainly_fits(cut: Puzzle, setting: [Int?]) -> Bool {
 // This goes by the ticket's words, and tries every setting.
 fn expect_tangle(recipe: Recipe) {
   expect_fair_puzzle(recipe)
-  cut = cut_puzzle(recipe) else panic("no tangle was found")
+  cut = puzzle_for(recipe)
   settings = List.filled_by((cut.word.size + 1).pow(cut.lids.size), n => setting_number(cut, n))
   expect settings.filter(setting => is_exact(cut, setting)) == [cut.solution]
 
@@ -260,7 +260,7 @@ test "a tangle of any size leads to another word's" (seed: Int) {
   like = tangle_of(words[each(0..3)], each(3, 4), 1)
   var rng = random.new(seed)
   next = another_like(like, edit rng)
-  cut = cut_puzzle(next) else panic("no tangle was found")
+  cut = puzzle_for(next)
   expect next.is_tangle and cut.word != like.word
   expect cut.word.size == like.word.size and cut.lids.size == like.needed
 }

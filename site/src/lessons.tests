@@ -1,5 +1,5 @@
 import ./cutter { cut_puzzle }
-import ./cutting { notches_cut }
+import ./cutting { notches_cut, puzzle_for }
 import ./lids { Lid }
 import ./wheels { glaze_of }
 
@@ -19,7 +19,7 @@ fn fits(lid: Lid, word: Word) -> Int {
 }
 
 fn fits_of(lesson: Lesson) -> List<Int> {
-  cut = cut_puzzle(lesson.recipe()) else panic("the lesson has no puzzle")
+  cut = puzzle_for(lesson.recipe())
   cut.lids.map(lid => fits(lid, lesson.word)).sorted()
 }
 
@@ -139,7 +139,7 @@ test "the tangles keep their lids, notch for notch" {
 
 // The lids in each way that two or more can fit together without all being turned as in the answer.
 fn dead_ends(lesson: Lesson) -> List<Text> {
-  cut = cut_puzzle(lesson.recipe()) else panic("the lesson has no puzzle")
+  cut = puzzle_for(lesson.recipe())
   (ids, base) = (List.filled_by(cut.lids.size, id => id), cut.word.size + 1)
   var found = List<Text>()
   for number in 0..base.pow(ids.size) {
@@ -162,6 +162,6 @@ test "the tangles' tips are true" {
   expect dead_ends(:area) == ["Copper Plum"]
   expect dead_ends(:who_are_you) == ["Cobalt Straw"]
 
-  highway = cut_puzzle(Lesson.highway.recipe()) else panic("the lesson has no puzzle")
+  highway = puzzle_for(Lesson.highway.recipe())
   expect highway.lids.map(lid => lid.sectors.sum(sector => sector.sum())) == [53, 45, 31]
 }

@@ -3,7 +3,7 @@ import json
 import page
 import ./board { Board }
 import ./challenges { Challenge, read_code }
-import ./cutter { cut_puzzle }
+import ./cutting { puzzle_for }
 import ./keeping { forget, keep, recall }
 import ./stacks { start_from }
 
@@ -19,7 +19,7 @@ fn stack_key(seed: Int) -> Text { "stack/made-up/oo-ah.2.0.{seed}" }
 
 // Any board will do for any link, since `keep` doesn't compare them.
 fn half_finished() -> Board {
-  var board = Board(cut_puzzle(made_up(0).recipe()) else panic("no fair puzzle was found"))
+  var board = Board(puzzle_for(made_up(0).recipe()))
   board.toggle(0)
   board
 }

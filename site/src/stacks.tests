@@ -1,25 +1,5 @@
-import ./cutter { Recipe, cut_puzzle }
-
-type LidId = Int where 0 <= it < 4
-type Step = toggle(LidId) | turn(LidId, i8) | move(LidId, Bool, LidId?) | hint
-
-fn puzzle_from(seed: Int) -> Puzzle {
-  cut_puzzle(Recipe { word: [:oo, :ah, :ee], needed: 3, spares: 1, seed }) else panic("no puzzle")
-}
-
-fn board_after(steps: [Step]) -> Board {
-  var board = Board(puzzle_from(7))
-  for step in steps {
-    match step {
-      :toggle(id) => board.toggle(id)
-      :turn(id, clicks) => board.turn(id, clicks)
-      :move(id, is_on_pot, above) => board.move(id, is_on_pot, above.map(other => Int(other)))
-      :hint => _ = board.hint()
-    }
-  }
-
-  board
-}
+import ./cutter { Recipe }
+import ./cutting { Step, board_after, puzzle_for, sample_puzzle, sample_recipe }
 
 // Both lists of lids in their order, and the sector that each lid shows under each blurp.
 fn looks(board: Board) -> (List<Int>, List<Int>, List<Sector>) {
@@ -45,7 +25,8 @@ test "a whole lap, or stacking and lifting the first lid, leaves the lids as the
 
 test "a stack doesn't suit other lids, even if there are as many" {
   stack = stack_of(board_after([:toggle(3)]), :by_ear)
-  expect stack.board_for(puzzle_from(7)) is not none and stack.board_for(puzzle_from(8)) is none
+  other = puzzle_for(Recipe { ..sample_recipe, seed: 8 })
+  expect stack.board_for(sample_puzzle()) is not none and stack.board_for(other) is none
 }
 
 test "a stack that loses, doubles or invents a lid is refused" {
@@ -59,15 +40,15 @@ test "a stack that loses, doubles or invents a lid is refused" {
     [3, 0, 1, 2, 4],
   ]
   for order in orders {
-    expect Stack { ..stack, order }.board_for(puzzle_from(7)) is none
+    expect Stack { ..stack, order }.board_for(sample_puzzle()) is none
   }
 
-  expect Stack { ..stack, places: stack.places[1..], order: [2, 0, 1] }.board_for(puzzle_from(7))
+  expect Stack { ..stack, places: stack.places[1..], order: [2, 0, 1] }.board_for(sample_puzzle())
     is none
 }
 
 test "so is one with a turn that a lid doesn't have" {
   var stack = stack_of(board_after([:toggle(3)]), :by_ear)
   stack.places[0].turn = each(-1, 3, Int.max_value())
-  expect stack.board_for(puzzle_from(7)) is none
+  expect stack.board_for(sample_puzzle()) is none
 }

@@ -1,5 +1,5 @@
 import ./bands { band_centers }
-import ./cutter { cut_puzzle }
+import ./cutting { puzzle_for }
 import ./hearing { bare_losses }
 import ./lessons { Lesson }
 import ./lids { Sector }
@@ -91,7 +91,7 @@ fn measured_shift(first: Losses, second: Losses, slope: [F64]) -> F64 {
 // The fairness proof is about the ear's numbers, and this is about the samples.
 test "in every lesson, one lid out of place shifts a blurp by nearly 18 dB, and 12 with the slope" {
   set_time_limit(120s)
-  cut = cut_puzzle(Lesson.all[each(0..18)].recipe()) else panic("the lesson has no puzzle")
+  cut = puzzle_for(Lesson.all[each(0..18)].recipe())
   target = pronounce(cut.word)
   for id in 0..cut.lids.size {
     for turn in -1..cut.word.size {

@@ -1,4 +1,5 @@
-import ./cutter { cut_puzzle }
+import ./cutter { Recipe }
+import ./cutting { puzzle_for }
 import ./lessons { Lesson }
 import ./lids { Sector }
 import ./puzzle { is_plainly_wrong, says }
@@ -62,14 +63,13 @@ test "tangled lids are refused if leaving one off can't be told from the target"
 }
 
 test "lesson 9's lids are no tangle, since each fits at just one turn" {
-  cut = cut_puzzle(Lesson.away.recipe()) else panic("the lesson has no puzzle")
+  cut = puzzle_for(Lesson.away.recipe())
   expect cut.lids.all(lid => fitting_turns(lid, cut.word).size == 1)
   expect checked_tangle(cut.word, cut.lids, cut.solution) is none
 }
 
 test "a word that repeats itself has two answers, so its lids are no tangle" {
-  cut = cut_puzzle(cutter.Recipe { word: [:ee, :oh, :ee, :oh], needed: 3, spares: 0, seed: 1 })
-    else panic("no fair puzzle was found")
+  cut = puzzle_for(Recipe { word: [:ee, :oh, :ee, :oh], needed: 3, spares: 0, seed: 1 })
   expect cut.lids.all(lid => has_two_fits(lid, cut.word))
   expect has_dead_end(cut.word, cut.lids, cut.solution)
   expect checked_tangle(cut.word, cut.lids, cut.solution) is none
