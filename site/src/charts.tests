@@ -1,5 +1,5 @@
 import random
-import test_tabs { BoundingBox, BrowserTab, css, open_tab }
+import test_tabs { BoundingBox, BrowserTab, css, open_tab, wait }
 import ./playing { click_each, open_puzzle }
 import ./reading { on_shelf }
 
@@ -35,6 +35,19 @@ test "a blurp is captioned as the vowel that it sounds like, though another is f
   click_each(tab, ["Turn Copper right", "Turn Cobalt right", "Stack Copper", "Stack Cobalt"])
 
   expect tab.texts(css(".verdict q"))[0] == "oo-ish"
+}
+
+test "each chart lights up in its turn, and a new sound starts from the first" {
+  tab = open_puzzle()
+  tab.click("Hear the target")
+  wait(700ms)
+  expect tab.texts(css(".hearing-target .sounding b")) == ["ah"]
+  tab.click("Hear the mud")
+  expect tab.texts(css(".sounding b")) == ["oo"] and tab.count(css(".hearing-target")) == 0
+  wait(1300ms)
+  expect tab.texts(css(".sounding b")) == ["ee"]
+  wait(700ms)
+  expect tab.count(css(".sounding")) == 0
 }
 
 test "a press anywhere on a card plays its blurp" {

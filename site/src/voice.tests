@@ -6,8 +6,9 @@ import ./playing { click_each, open_puzzle, solve }
 import ./reading { notches, on_pot, on_shelf }
 import ./vowels
 
-test "a right attempt is the target's sound, sample for sample, and a wrong one isn't"
-    with test_tabs, Speaker = FakeSpeaker {} {
+with test_tabs, Speaker = FakeSpeaker {}
+
+test "a right attempt is the target's sound, sample for sample, and a wrong one isn't" {
   tab = open_puzzle()
   expect played().is_empty()
   tab.click("Hear the target")
@@ -20,8 +21,7 @@ test "a right attempt is the target's sound, sample for sample, and a wrong one 
   expect word == synth.slur(vowels.pronounce([:oo, :ah, :ee]))
 }
 
-test "in every lesson, the solved mud sounds just like the frog, and then says the word"
-    with test_tabs, Speaker = FakeSpeaker {} {
+test "in every lesson, the solved mud sounds just like the frog, and then says the word" {
   set_time_limit(120s)
   lesson = Lesson.all[each(0..18)]
   tab = open_tab("/?puzzle={lesson.number()}")
@@ -37,7 +37,7 @@ test "in every lesson, the solved mud sounds just like the frog, and then says t
   expect played() == [apart, apart, together, together]
 }
 
-test "a key or a poke plays the same sound as the button" with test_tabs, Speaker = FakeSpeaker {} {
+test "a key or a poke plays the same sound as the button" {
   tab = open_puzzle()
   click_each(tab, ["Stack Plum", "Hear the target", "Hear the mud", css(".frog"), css(".pot")])
 
@@ -59,8 +59,7 @@ fn losses_shown(tab: BrowserTab) -> Utterance {
   blurps
 }
 
-test "after each of a run of random moves, the mud says the sum of the rims shown on the pot"
-    with test_tabs, Speaker = FakeSpeaker {} {
+test "after each of a run of random moves, the mud says the sum of the rims shown on the pot" {
   set_time_limit(120s)
   number = each(2, 6, 8, 12)
   tab = open_tab("/?puzzle={number}")
@@ -75,8 +74,7 @@ test "after each of a run of random moves, the mud says the sum of the rims show
   }
 }
 
-test "the mud answers a run of moves once, and ignores a turn on the shelf"
-    with test_tabs, Speaker = FakeSpeaker {} {
+test "the mud answers a run of moves once, and ignores a turn on the shelf" {
   tab = open_puzzle()
   tab.click("Stack Copper")
   tab.click("Turn Copper right")
@@ -87,7 +85,7 @@ test "the mud answers a run of moves once, and ignores a turn on the shelf"
     == [synth.speak([[3, 2, 0, 0, 0, 0, 0, 0], [0, 0, 2, 0, 2, 0, 1, 0], [0, 0, 0, 3, 2, 0, 0, 3]])]
 }
 
-test "the mud answers a lid that's dragged onto the pot" with test_tabs, Speaker = FakeSpeaker {} {
+test "the mud answers a lid that's dragged onto the pot" {
   tab = open_puzzle()
   tab.drag("Move Copper", css(".on-pot ul"))
   wait(5s)
@@ -95,8 +93,7 @@ test "the mud answers a lid that's dragged onto the pot" with test_tabs, Speaker
     == [synth.speak([[0, 0, 2, 0, 2, 0, 1, 0], [0, 0, 0, 3, 2, 0, 0, 3], [3, 2, 0, 0, 0, 0, 0, 0]])]
 }
 
-test "turning the sound off cuts it short, and the blurps still show"
-    with test_tabs, Speaker = FakeSpeaker {} {
+test "turning the sound off cuts it short, and the blurps still show" {
   tab = open_puzzle()
   tab.click("Hear the target")
   hushes = Speaker.hush.calls.size
@@ -106,8 +103,7 @@ test "turning the sound off cuts it short, and the blurps still show"
   expect played().size == 1 and tab.texts(css(".sounding b")) == ["oo"]
 }
 
-test "the sound starts on, and a reload or a second tab finds the switch as it was left"
-    with test_tabs, Speaker = FakeSpeaker {} {
+test "the sound starts on, and a reload or a second tab finds the switch as it was left" {
   tab = open_puzzle()
   expect tab.is_checked("Sound")
   tab.click("Sound")
@@ -123,8 +119,7 @@ test "the sound starts on, and a reload or a second tab finds the switch as it w
   expect played() == [synth.speak(vowels.pronounce([:oo, :ah, :ee]))]
 }
 
-test "another tab's switch cuts this one's sound short, and keeps the rest from being played"
-    with test_tabs, Speaker = FakeSpeaker {} {
+test "another tab's switch cuts this one's sound short, and keeps the rest from being played" {
   (tab, other) = (open_tab("/"), open_tab("/"))
   tab.click("Hint")
   wait(1s)
@@ -137,16 +132,14 @@ test "another tab's switch cuts this one's sound short, and keeps the rest from 
   expect not tab.is_checked("Sound")
 }
 
-test "the sound can be switched off when nothing can be saved"
-    with test_tabs, Speaker = FakeSpeaker {} {
+test "the sound can be switched off when nothing can be saved" {
   tab = open_puzzle()
   tab.set_storage_full(true)
   click_each(tab, ["Sound", "Hear the target"])
   expect not tab.is_checked("Sound") and played().is_empty()
 }
 
-test "leaving a puzzle cuts its sound short, and nothing more of it is played"
-    with test_tabs, Speaker = FakeSpeaker {} {
+test "leaving a puzzle cuts its sound short, and nothing more of it is played" {
   tab = open_tab("/")
   tab.click("Hint")
   wait(1s)
@@ -156,27 +149,13 @@ test "leaving a puzzle cuts its sound short, and nothing more of it is played"
   expect Speaker.hush.calls.size == hushes + 1 and played().size == 1
 }
 
-test "a browser with no audio is told so" with test_tabs, Speaker = FakeSpeaker { works: false } {
+test "a browser with no audio is told so" with Speaker = FakeSpeaker { works: false } {
   tab = open_puzzle()
   tab.click("Hear the target")
   expect tab.is_visible("This browser can't play sound, so go by the curves.")
 }
 
-test "each chart lights up in its turn, and a new sound starts from the first" with test_tabs {
-  tab = open_puzzle()
-  tab.click("Hear the target")
-  wait(700ms)
-  expect tab.texts(css(".hearing-target .sounding b")) == ["ah"]
-  tab.click("Hear the mud")
-  expect tab.texts(css(".sounding b")) == ["oo"] and tab.count(css(".hearing-target")) == 0
-  wait(1300ms)
-  expect tab.texts(css(".sounding b")) == ["ee"]
-  wait(700ms)
-  expect tab.count(css(".sounding")) == 0
-}
-
-test "a card plays its blurp of the target and then of the mud, and that's no move"
-    with test_tabs, Speaker = FakeSpeaker {} {
+test "a card plays its blurp of the target and then of the mud, and that's no move" {
   tab = open_tab("/")
   click_each(tab, ["Curves", "Stack Copper", "Compare blurp 1, oo"])
   wait(5s)
@@ -190,8 +169,7 @@ test "a card plays its blurp of the target and then of the mud, and that's no mo
   expect on_pot(tab) == [] and tab.is_disabled("Undo")
 }
 
-test "a card shows whose blurp is playing, and answers to the keyboard"
-    with test_tabs, Speaker = FakeSpeaker {} {
+test "a card shows whose blurp is playing, and answers to the keyboard" {
   tab = open_tab("/")
   tab.click("Stack Copper")
   tab.press_in("Compare blurp 3, ee", each("enter", "space"))
@@ -203,8 +181,7 @@ test "a card shows whose blurp is playing, and answers to the keyboard"
   expect played() == [synth.speak([vowels.Vowel.ee.losses]), synth.speak([vowels.Vowel.oo.losses])]
 }
 
-test "a move cuts a card's blurps short, so the mud's old sound isn't played"
-    with test_tabs, Speaker = FakeSpeaker {} {
+test "a move cuts a card's blurps short, so the mud's old sound isn't played" {
   tab = open_puzzle()
   click_each(tab, ["Compare blurp 2, ah", "Stack Copper"])
   wait(5s)
