@@ -166,7 +166,8 @@ fn plainly_fits(cut: Puzzle, setting: [Int?]) -> Bool {
   true
 }
 
-// This goes by the ticket's words, and tries every setting.
+// This tries every setting. Just one says the word, each lid alone fits at two turns or more, and
+// some two lids fit together though they aren't both turned as in the answer.
 fn expect_tangle(recipe: Recipe) {
   expect_fair_puzzle(recipe)
   cut = puzzle_for(recipe)

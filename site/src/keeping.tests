@@ -104,90 +104,6 @@ test "a restack and a drag that's cut short by the reload are kept too" {
   expect notches(tab, "copper")[0] == "00032003"
 }
 
-fn link(seed: Int) -> Text { "/?puzzle=oo-ah-ee.3.1.{seed}" }
-
-fn turn_a_lid_in_each(tab: BrowserTab, first_seed: Int, last_seed: Int) {
-  for seed in first_seed..=last_seed {
-    tab.visit(link(seed))
-    tab.click("Turn Copper right")
-  }
-}
-
-fn has_stack(tab: BrowserTab, seed: Int) -> Bool {
-  tab.visit(link(seed))
-  has_note(tab)
-}
-
-test "the ten made-up puzzles that were last moved in keep their stacks, and opening one is no move" {
-  set_time_limit(120s)
-  tab = open_tab("/?puzzle=13")
-  tab.click("Stack Straw")
-  tab.visit(link(7))
-  tab.click("Stack Plum")
-  expect not has_stack(tab, 8) and on_pot(tab) == []
-  turn_a_lid_in_each(tab, 11, 19)
-  expect has_stack(tab, 7) and on_pot(tab) == ["Plum"]
-  turn_a_lid_in_each(tab, 20, 20)
-  expect not has_stack(tab, 7) and on_pot(tab) == []
-  for seed in 11..=20 { expect has_stack(tab, seed) }
-  tab.visit("/?puzzle=13")
-  expect on_pot(tab) == ["Straw"]
-}
-
-test "another move, from any tab, makes a made-up puzzle the latest again" {
-  set_time_limit(120s)
-  (tab, other) = (open_tab("/"), open_tab(link(11)))
-  turn_a_lid_in_each(tab, 11, 20)
-  other.click("Stack Plum")
-  turn_a_lid_in_each(tab, 21, 21)
-  expect has_stack(tab, 11) and not has_stack(tab, 12) and has_stack(tab, 13)
-}
-
-test "a lesson, or a made-up puzzle with nothing to keep, takes no place among the ten" {
-  set_time_limit(120s)
-  tab = open_tab("/")
-  turn_a_lid_in_each(tab, 11, 20)
-  tab.click("Start again")
-  tab.visit(link(7))
-  while tab.is_enabled("Hint") { tab.click("Hint") }
-  turn_a_lid_in_each(tab, 21, 21)
-  tab.visit(link(22))
-  tab.click("Start again")
-  tab.visit("/?puzzle=2")
-  tab.click("Stack Copper")
-  expect has_stack(tab, 11) and not has_stack(tab, 20) and not has_stack(tab, 7)
-}
-
-test "damage to the list of the latest, or to one of their stacks, loses no other" {
-  set_time_limit(120s)
-  tab = open_tab("/")
-  turn_a_lid_in_each(tab, 11, 13)
-  strangers = List.filled_by(12, seed => "stack/made-up/oo-ah.1.0.{seed}")
-  others: List<Text> = ["curves", "stack/lesson/why"]
-  tab.click("Curves")
-  tab.store(:local, "stack/latest", each("mud", json.encode(strangers + others)))
-  tab.store(:local, "stack/made-up/oo-ah-ee.3.1.12", "mud")
-  turn_a_lid_in_each(tab, 14, 14)
-  expect [11, 12, 13, 14].filter(seed => has_stack(tab, seed)) == [11, 13, 14]
-  expect not tab.is_checked("Curves")
-}
-
-test "with ten stacks, damage to the list of the latest doesn't cost the newest" {
-  set_time_limit(120s)
-  tab = open_tab("/")
-  for seed in 11..=20 {
-    tab.visit(link(seed))
-    tab.click("Stack Copper")
-  }
-
-  list = tab.stored(:local, "stack/latest")
-  tab.store(:local, "stack/latest", each(list.map(text => Text(text[..text.size - 1])), list, none))
-  turn_a_lid_in_each(tab, 1, 3)
-  for seed in 1..=3 { expect has_stack(tab, seed) }
-  for seed in 14..=20 { expect has_stack(tab, seed) and on_pot(tab) == ["Copper"] }
-  for seed in 11..=13 { expect not has_stack(tab, seed) }
-}
-
 test "two links with the same lids have their own stacks" {
   (first, second) = (open_tab("/?puzzle=oo-ah.1.0.1"), open_tab("/?puzzle=oo-ah.1.0.2"))
   expect layout(first) == layout(second)

@@ -90,7 +90,7 @@ test "the lessons keep their lids, notch for notch" {
   ]
 }
 
-test "the tangles have the ticket's phrases and numbers of lids" {
+test "lessons 13 to 18 are the tangles, and keep their phrases and numbers of lids" {
   expect Lesson.all
       .filter(lesson => lesson.is_tangle)
       .map(lesson => "{lesson.number()} {lesson.phrase} {lesson.needed}")

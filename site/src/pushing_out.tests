@@ -1,13 +1,100 @@
 // Which made-up puzzles keep their stacks, whatever happens to the browser's storage meanwhile.
 import json
 import page
+import test_tabs { BrowserTab, open_tab }
 import ./board { Board }
 import ./challenges { Challenge, read_code }
 import ./cutting { puzzle_for }
 import ./keeping { forget, keep, recall }
+import ./reading { has_note, on_pot }
 import ./stacks { start_from }
 
-with Storage = page.FakeStorage.new()
+fn link(seed: Int) -> Text { "/?puzzle=oo-ah-ee.3.1.{seed}" }
+
+fn turn_a_lid_in_each(tab: BrowserTab, first_seed: Int, last_seed: Int) {
+  for seed in first_seed..=last_seed {
+    tab.visit(link(seed))
+    tab.click("Turn Copper right")
+  }
+}
+
+fn has_stack(tab: BrowserTab, seed: Int) -> Bool {
+  tab.visit(link(seed))
+  has_note(tab)
+}
+
+test "the ten made-up puzzles that were last moved in keep their stacks, and opening one is no move"
+    with test_tabs {
+  set_time_limit(120s)
+  tab = open_tab("/?puzzle=13")
+  tab.click("Stack Straw")
+  tab.visit(link(7))
+  tab.click("Stack Plum")
+  expect not has_stack(tab, 8) and on_pot(tab) == []
+  turn_a_lid_in_each(tab, 11, 19)
+  expect has_stack(tab, 7) and on_pot(tab) == ["Plum"]
+  turn_a_lid_in_each(tab, 20, 20)
+  expect not has_stack(tab, 7) and on_pot(tab) == []
+  for seed in 11..=20 { expect has_stack(tab, seed) }
+  tab.visit("/?puzzle=13")
+  expect on_pot(tab) == ["Straw"]
+}
+
+test "another move, from any tab, makes a made-up puzzle the latest again" with test_tabs {
+  set_time_limit(120s)
+  (tab, other) = (open_tab("/"), open_tab(link(11)))
+  turn_a_lid_in_each(tab, 11, 20)
+  other.click("Stack Plum")
+  turn_a_lid_in_each(tab, 21, 21)
+  expect has_stack(tab, 11) and not has_stack(tab, 12) and has_stack(tab, 13)
+}
+
+test "a lesson, or a made-up puzzle with nothing to keep, takes no place among the ten"
+    with test_tabs {
+  set_time_limit(120s)
+  tab = open_tab("/")
+  turn_a_lid_in_each(tab, 11, 20)
+  tab.click("Start again")
+  tab.visit(link(7))
+  while tab.is_enabled("Hint") { tab.click("Hint") }
+  turn_a_lid_in_each(tab, 21, 21)
+  tab.visit(link(22))
+  tab.click("Start again")
+  tab.visit("/?puzzle=2")
+  tab.click("Stack Copper")
+  expect has_stack(tab, 11) and not has_stack(tab, 20) and not has_stack(tab, 7)
+}
+
+test "a damaged stack, or an older page's list that's garbled or names other keys, loses no other"
+    with test_tabs {
+  set_time_limit(120s)
+  tab = open_tab("/")
+  turn_a_lid_in_each(tab, 11, 13)
+  strangers = List.filled_by(12, seed => "stack/made-up/oo-ah.1.0.{seed}")
+  others: List<Text> = ["curves", "stack/lesson/why"]
+  tab.click("Curves")
+  tab.store(:local, "stack/latest", each("mud", json.encode(strangers + others)))
+  tab.store(:local, "stack/made-up/oo-ah-ee.3.1.12", "mud")
+  turn_a_lid_in_each(tab, 14, 14)
+  expect [11, 12, 13, 14].filter(seed => has_stack(tab, seed)) == [11, 13, 14]
+  expect not tab.is_checked("Curves")
+}
+
+test "with ten stacks, moves in three more puzzles push out just the three oldest" with test_tabs {
+  set_time_limit(120s)
+  tab = open_tab("/")
+  for seed in 11..=20 {
+    tab.visit(link(seed))
+    tab.click("Stack Copper")
+  }
+
+  turn_a_lid_in_each(tab, 1, 3)
+  for seed in 1..=3 { expect has_stack(tab, seed) }
+  for seed in 14..=20 { expect has_stack(tab, seed) and on_pot(tab) == ["Copper"] }
+  for seed in 11..=13 { expect not has_stack(tab, seed) }
+}
+
+// The tests from here on need no page, and call keeping.stet with a fake storage.
 
 type Seed = Int where 0 <= it < 14
 type Damage = deleted | garbled | cut_short | list_reversed | digit_changed(u8) | copy_of(u8)
@@ -43,7 +130,7 @@ fn damaged(text: Str, damage: Damage, keys: [Text]) -> Text? {
 // been damaged. The first moves fill those ten places, and the last ones push everything out.
 test "the last ten keep their stacks, and damage costs none but the one that it's in" (
   steps: List<Step>,
-) {
+) with Storage = page.FakeStorage.new() {
   board = half_finished()
   moves = List.filled_by(14, i => Step.move(Seed(i * 5 % 14)))
   var latest = List<Int>(), damaged_keys = Set<Text>(), has_had_damage = false
@@ -97,14 +184,16 @@ fn survivors_of_moves_in(seeds: [Int]) -> List<Int> {
   List.filled_by(10, i => 10 + i).filter(seed => comes_back(seed, board))
 }
 
-test "stacks that an older page saved go in the order of its list" {
+test "stacks that an older page saved go in the order of its list"
+    with Storage = page.FakeStorage.new() {
   store_older_pages_stacks(list_of([15, 10, 19, 11, 18, 12, 17, 13, 16, 14]))
   expect survivors_of_moves_in([]).size == 10
   expect survivors_of_moves_in([16, 1, 2, 1, 3]) == [10, 11, 12, 15, 16, 18, 19]
   expect Storage.get(:local, "stack/latest") is none
 }
 
-test "if that list is lost, each of them stays until ten others have been moved in" {
+test "if that list is lost, each of them stays until ten others have been moved in"
+    with Storage = page.FakeStorage.new() {
   list = list_of([19, 18, 17, 16, 15, 14, 13, 12, 11, 10])
   store_older_pages_stacks(
     each(none, some(Text(list[..list.size - 1])), some(list_of([20, 21, 22])))
@@ -113,7 +202,8 @@ test "if that list is lost, each of them stays until ten others have been moved 
   expect survivors_of_moves_in([9]) == []
 }
 
-test "a puzzle that's on that list twice counts against no stack between its two places" {
+test "a puzzle that's on that list twice counts against no stack between its two places"
+    with Storage = page.FakeStorage.new() {
   store_older_pages_stacks(list_of([19, 10, 17, 16, 15, 14, 13, 12, 11, 10]))
   expect survivors_of_moves_in([18, 1]).has(11)
 }
