@@ -1,6 +1,6 @@
 import test_tabs { BoundingBox, BrowserTab, css, open_tab, wait }
 import ./playing { click_each, open_on_device }
-import ./reading { has_note }
+import ./reading { has_note, kicker }
 
 with test_tabs
 
@@ -114,6 +114,25 @@ test "on a touch screen, Stack and Lift end before their lid's first sector begi
   for i, button in tab.bounding_boxes(css(".toggle")) {
     expect button.x + button.width < sectors[i].x
   }
+}
+
+test "a lid's dial is sized by the number of lids, and only a large one moves the sectors" {
+  (lesson, dial, left) = each((2, 80.0, 676.0), (7, 56.0, 652.0), (12, 44.0, 652.0))
+  (has_touch, further) = each((false, 0.0), (true, 20.0))
+  tab = open_on_device("/?puzzle={lesson}", 1280, 800, has_touch)
+  expect tab.bounding_box(css(".lid-copper .dial")).width == dial
+  expect tab.bounding_box(css(".lid-copper .sector:first-child")).x.round() == left + further
+}
+
+test "on a phone, the next lesson opens at the top of the page" {
+  tab = open_on_device("/?puzzle=5", 390, 664, true)
+  while tab.is_enabled("Hint") { tab.tap("Hint") }
+  tab.scroll_by(css(".charts"), 0.0, 2000.0)
+  wait(1s)
+  expect tab.bounding_box(css("body")).y < -100.0
+  tab.tap("Next lesson")
+  wait(1s)
+  expect kicker(tab).starts_with("lesson 6 ") and tab.bounding_box(css("body")).y == 0.0
 }
 
 test "on the narrowest phone, all of How to play shows, and the page doesn't slide" {

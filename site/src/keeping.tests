@@ -1,5 +1,5 @@
 import random
-import test_tabs { BrowserTab, css, open_tab, role, wait }
+import test_tabs { BrowserTab, css, open_blank_tab, open_tab, role, wait }
 import ./listening { FakeSpeaker, played }
 import ./playing { choose_lesson, click_each, open_puzzle }
 import ./reading { has_note, layout, notches, on_pot, on_shelf }
@@ -88,6 +88,23 @@ test "a lesson has one stack, whichever address opens it" {
   first.click("Stack Copper")
   first.close()
   expect on_pot(open_tab(each("/", "/?puzzle=1", "/?puzzle=mud"))) == ["Copper"]
+}
+
+test "a made-up puzzle has one stack, however its link spells the seed" {
+  tab = open_tab("/?puzzle=oo-ah-ee.3.1.007")
+  tab.click("Stack Plum")
+  tab.visit("/?puzzle=oo-ah-ee.3.1.7")
+  expect on_pot(tab) == ["Plum"] and has_note(tab)
+}
+
+test "a stack that players' browsers already hold comes back, with the hint that it had" {
+  text = `{"notches":[[[0,0,0,0,4,4,4,3],[0,0,6,1,2,4,1,0]],[[0,4,0,5,4,0,0,1],[0,3,2,5,2,2,2,3]]],"places":[{"is_on_pot":true,"turn":0},{"is_on_pot":false,"turn":0}],"order":[0,1],"medal":"hinted","moved_since":[]}`
+  tab = open_blank_tab()
+  tab.store(:local, lesson_2_key, text)
+  tab.visit("/?puzzle=2")
+  expect on_pot(tab) == ["Copper"] and has_note(tab)
+  click_each(tab, ["Turn Cobalt right", "Stack Cobalt"])
+  expect tab.texts(css(".victory .stars")) == ["★☆☆"]
 }
 
 test "a restack and a drag that's cut short by the reload are kept too" {

@@ -251,17 +251,31 @@ test "progress that can't be read starts the course again" {
   expect tab.texts(css("header em")) == ["oo, ah, ee"]
 }
 
-test "a player with stars in lessons 1 to 12 keeps them, and starts at the first tangle" {
-  names = "why whee yeah wow hour yay wire yo_yo away oh_yeah iowa i_owe_you".split(' ').list()
-  medals = names.map(name => "\"{name}\":\"unaided\"").join(",")
+// Opens the address with no puzzle, for a player with two stars in each of these lessons.
+fn open_with_stars_in(names: Str) -> BrowserTab {
+  medals = names.split(' ').list().map(name => "\"{name}\":\"unaided\"").join(",")
   tab = open_blank_tab()
   tab.store(:local, "progress", "\{\"medals\":\{{medals}}}")
   tab.visit("/")
+  tab
+}
+
+const first_twelve = "why whee yeah wow hour yay wire yo_yo away oh_yeah iowa i_owe_you"
+
+test "a player with stars in lessons 1 to 12 keeps them, and starts at the first tangle" {
+  tab = open_with_stars_in(first_twelve)
   expect tab.texts(css("header em")) == ["oo, er, eh, ee"]
   for _ in 0..3 { tab.click("Hint") }
   expect tab.texts(css(".victory q")) == ["Hooray!"]
   tab.click("Lessons")
   expect tab.texts(css(".lessons .stars")).join(" ") == "★★☆ ".repeat(12) + "★☆☆"
+}
+
+test "a player with stars in all eighteen lessons starts at the first" {
+  tab = open_with_stars_in("{first_twelve} hooray oh_wow highway higher area who_are_you")
+  expect kicker(tab).starts_with("lesson 1 of 18")
+  tab.click("Lessons")
+  expect tab.count(css(".lessons .stars")) == 18
 }
 
 test "pressing a card while the curves show costs no star" {

@@ -83,6 +83,18 @@ test "a tangle's link opens its lids, says what it is, and can be solved" {
   expect tab.texts(css(".victory q")) == ["oo-ah-ee-er"] and on_shelf(tab) == []
 }
 
+fn three_rims_at(link: Str) -> List<Text> {
+  tab = open_tab("/?puzzle={link}")
+  ["copper", "cobalt", "straw"].map(glaze => notches(tab, glaze).join(" "))
+}
+
+test "a link deals the lids that it always has" {
+  expect three_rims_at("er-aa.1.2.5")
+    == ["00033020 03130101", "32033023 20330156", "30023000 23330000"]
+  expect three_rims_at("oo-ah-eh.3.t.1")
+    == ["02002533 10003110 00210110", "00141003 01000033 20000013", "20003000 00254100 02000411"]
+}
+
 test "a link with no tangle says so, and opens the lesson that a bad link would" {
   tab = open_tab("/?puzzle=oo-ee.4.t.1")
   [alert] = tab.texts(role(:alert)) else panic("there should be one alert")

@@ -93,6 +93,55 @@ test "the mud answers a lid that's dragged onto the pot" {
     == [synth.speak([[0, 0, 2, 0, 2, 0, 1, 0], [0, 0, 0, 3, 2, 0, 0, 3], [3, 2, 0, 0, 0, 0, 0, 0]])]
 }
 
+fn sounds_so_far() -> Int {
+  wait(5s)
+  played().size
+}
+
+test "the mud answers a restack on the shelf, and its Undo, but not a turn there" {
+  tab = open_tab("/?puzzle=13")
+  tab.point_at("Move Copper", 10.0, 20.0)
+  tab.pointer_down()
+  for y in [150.0, 280.0] { tab.point_at(css(".on-shelf ul"), 10.0, y) }
+  tab.pointer_up()
+  expect sounds_so_far() == 1 and on_shelf(tab) == ["Cobalt", "Straw", "Copper"]
+  tab.click("Undo")
+  expect sounds_so_far() == 2
+  tab.click("Turn Straw left")
+  expect sounds_so_far() == 2
+}
+
+test "a drop is no move, and is silent, if Undo has already put the held lid in that place" {
+  tab = open_tab("/?puzzle=13")
+  tab.click("Stack Copper")
+  expect sounds_so_far() == 1
+  tab.point_at("Move Copper", 10.0, 20.0)
+  tab.pointer_down()
+  for y in [10.0, 3.0] { tab.point_at(css(".lid-cobalt"), 10.0, y) }
+  tab.press("u")
+  expect sounds_so_far() == 2
+  tab.point_at(css(".on-shelf ul"), 10.0, 5.0)
+  expect tab.count(css(".lifted")) == 1
+  tab.pointer_up()
+  expect on_shelf(tab) == ["Copper", "Cobalt", "Straw"]
+  expect sounds_so_far() == 2 and tab.is_disabled("Undo")
+}
+
+test "the mud answers a drag of a whole lap on the pot, and its Undo" {
+  tab = open_tab("/?puzzle=2")
+  tab.click("Stack Copper")
+  expect sounds_so_far() == 1
+  rim = css(".lid-copper .rim")
+  tab.point_at(rim, 100.0, 20.0)
+  tab.pointer_down()
+  tab.point_at(rim, 340.0, 20.0)
+  tab.pointer_up()
+  expect sounds_so_far() == 2 and notches(tab, "copper")[0] == "00004443"
+  tab.click("Undo")
+  expect sounds_so_far() == 3 and notches(tab, "copper")[0] == "00004443"
+  expect on_pot(tab) == ["Copper"]
+}
+
 test "turning the sound off cuts it short, and the blurps still show" {
   tab = open_puzzle()
   tab.click("Hear the target")
