@@ -3,7 +3,7 @@
 import random { Rng }
 import ./bands { Losses, band_count }
 import ./lids { Lid, Sector, deepest_notch }
-import ./puzzle { Puzzle }
+import ./puzzle { Puzzle, Setting }
 import ./tangles { checked_tangle, fewest_tangled, is_tangle }
 import ./vowels { Vowel, Word }
 
@@ -72,33 +72,44 @@ pub fn another_like(like: Recipe, edit rng: Rng) -> Recipe {
 }
 
 pub fn search(recipe: Recipe) -> Found? {
-  plans = if recipe.is_tangle { possible_decoys(recipe.word, recipe.needed) } else { [] }
+  if recipe.is_tangle { search_tangled(recipe) } else { search_ordinary(recipe) }
+}
+
+fn search_ordinary(recipe: Recipe) -> Found? {
   var rng = random.new(recipe.seed)
   for tries in 1..=most_tries {
-    needed = if recipe.is_tangle {
-      cut_tangled_set(recipe.word, try rng.choice(plans), edit rng)
-    } else {
-      cut_set(recipe.word, recipe.needed, edit rng)
+    (lids, solution) = deal(recipe, cut_set(recipe.word, recipe.needed, edit rng), edit rng)
+    if Puzzle.checked(recipe.word, lids, solution) is some(puzzle) {
+      return Found { puzzle, tries }
     }
-
-    pieces = cut_pieces(recipe, needed, edit rng)
-    lids = pieces.map(piece => piece.lid)
-    solution = pieces.map(piece => piece.place)
-    checked = if recipe.is_tangle {
-      checked_tangle(recipe.word, lids, solution)
-    } else {
-      Puzzle.checked(recipe.word, lids, solution)
-    }
-
-    if checked is some(puzzle) { return Found { puzzle, tries } }
   }
 
   none
 }
 
-fn cut_pieces(recipe: Recipe, needed: [Lid], edit rng: Rng) -> List<Piece> {
+fn search_tangled(recipe: Recipe) -> Found? {
+  plans = possible_decoys(recipe.word, recipe.needed)
+
+  // This word has no tangle, so it's refused without a single try.
+  if plans.is_empty() { return none }
+
+  var rng = random.new(recipe.seed)
+  for tries in 1..=most_tries {
+    decoys = rng.choice(plans) else panic("there are plans")
+    (lids, solution) = deal(recipe, cut_tangled_set(recipe.word, decoys, edit rng), edit rng)
+    if checked_tangle(recipe.word, lids, solution) is some(puzzle) {
+      return Found { puzzle, tries }
+    }
+  }
+
+  none
+}
+
+// Turns the answer's lids out of place, and shuffles them in with the recipe's spares. Returns all
+// the lids, and the setting that solves them.
+fn deal(recipe: Recipe, answer: [Lid], edit rng: Rng) -> (List<Lid>, Setting) {
   var pieces = List<Piece>()
-  for lid in needed {
+  for lid in answer {
     // The first lid starts out turned away, so that stacking alone seldom solves the puzzle. It
     // still can if there's another right answer, as there is when the word repeats one vowel.
     turn = rng.between(if pieces.is_empty() { 1 } else { 0 }, recipe.word.size - 1)
@@ -111,7 +122,7 @@ fn cut_pieces(recipe: Recipe, needed: [Lid], edit rng: Rng) -> List<Piece> {
   }
 
   rng.shuffle(edit pieces)
-  pieces
+  (pieces.map(piece => piece.lid), pieces.map(piece => piece.place))
 }
 
 // Cuts lids that together say the word, with none of them turned.
@@ -124,7 +135,7 @@ fn cut_set(word: Word, count: NeededCount, edit rng: Rng) -> List<Lid> {
     sectors
   })
 
-  List.filled_by(count, i => Lid { sectors: shares.map(sectors => sectors[i]) })
+  gather_into_lids(shares, count)
 }
 
 // The same, but each lid also fits at its decoy. A dead end is left to chance.
@@ -134,11 +145,15 @@ fn cut_tangled_set(word: Word, decoys: Decoys, edit rng: Rng) -> List<Lid> {
     share_out(word[blurp].losses, limits, rng.below(decoys.size), edit rng)
   })
 
-  List.filled_by(decoys.size, i => Lid { sectors: shares.map(sectors => sectors[i]) })
+  gather_into_lids(shares, decoys.size)
 }
 
-// Every way to give this many lids their decoys that leaves room for the word's notches. If there's
-// none, the word has no tangle, and it's refused without a single try.
+// `shares` has a list of sectors for each blurp, and each lid takes its own one from every list.
+fn gather_into_lids(shares: [List<Sector>], count: Size) -> List<Lid> {
+  List.filled_by(count, i => Lid { sectors: shares.map(sectors => sectors[i]) })
+}
+
+// Every way to give this many lids their decoys that leaves room for the word's notches.
 fn possible_decoys(word: Word, count: NeededCount) -> List<Decoys> {
   // If a word repeats itself, an answer's lids can all be turned together to give another.
   for clicks in 1..word.size {
