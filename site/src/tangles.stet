@@ -74,7 +74,7 @@ pub fn checked_tangle(word: Word, lids: List<Lid>, solution: Setting) -> Puzzle?
 
   if not fewest_tangled <= lids.size <= most_tangled or solution.size != lids.size { return none }
   if solution.any(place => place is none) { return none }
-  if not lids.all(lid => has_two_fits(lid, word)) { return none }
+  if not lids.all(lid => check_fits_twice(lid, word)) { return none }
 
   // Most sets fail here, which is far quicker than trying every setting.
   if not has_dead_end(word, lids, solution) { return none }
@@ -82,12 +82,14 @@ pub fn checked_tangle(word: Word, lids: List<Lid>, solution: Setting) -> Puzzle?
   if puzzle.has_one_answer() { puzzle } else { none }
 }
 
-fn has_two_fits(lid: Lid, word: [Vowel]) -> Bool {
+// A spec function never runs, so each `check_x` below works out what `x` above means, and is proved
+// to agree with it. They share no code, so that one slip can't change both.
+fn check_fits_twice(lid: Lid, word: [Vowel]) -> Bool {
   claim result == fits_twice(lid, word)
 
   for later in 0..word.size {
     for earlier in 0..later {
-      if can_fit(lid, earlier, word) and can_fit(lid, later, word) { return true }
+      if check_fits_alone(lid, earlier, word) and check_fits_alone(lid, later, word) { return true }
     }
   }
 
@@ -102,21 +104,27 @@ fn has_dead_end(word: [Vowel], lids: [Lid], solution: Setting) -> Bool {
 
   for second in 0..lids.size {
     for first in 0..second {
-      if can_mislead(word, lids, solution, first, second) { return true }
+      if check_is_dead_end(word, lids, solution, first, second) { return true }
     }
   }
 
   false
 }
 
-fn can_mislead(word: [Vowel], lids: [Lid], solution: Setting, first: Int, second: Int) -> Bool {
+fn check_is_dead_end(
+  word: [Vowel],
+  lids: [Lid],
+  solution: Setting,
+  first: Int,
+  second: Int,
+) -> Bool {
   require 0 <= first < second < lids.size and solution.size == lids.size
   claim result == is_dead_end(word, lids, solution, first, second)
 
   for first_turn in 0..word.size {
     for second_turn in 0..word.size {
       if (solution[first] != first_turn or solution[second] != second_turn)
-          and can_pair(lids[first], first_turn, lids[second], second_turn, word) {
+          and check_fit_together(lids[first], first_turn, lids[second], second_turn, word) {
         return true
       }
     }
@@ -125,7 +133,7 @@ fn can_mislead(word: [Vowel], lids: [Lid], solution: Setting, first: Int, second
   false
 }
 
-fn can_fit(lid: Lid, turn: Int, word: [Vowel]) -> Bool {
+fn check_fits_alone(lid: Lid, turn: Int, word: [Vowel]) -> Bool {
   claim result == fits_alone(lid, turn, word)
 
   for blurp, vowel in word {
@@ -137,7 +145,13 @@ fn can_fit(lid: Lid, turn: Int, word: [Vowel]) -> Bool {
   true
 }
 
-fn can_pair(first: Lid, first_turn: Int, second: Lid, second_turn: Int, word: [Vowel]) -> Bool {
+fn check_fit_together(
+  first: Lid,
+  first_turn: Int,
+  second: Lid,
+  second_turn: Int,
+  word: [Vowel],
+) -> Bool {
   claim result == fit_together(first, first_turn, second, second_turn, word)
 
   for blurp, vowel in word {
@@ -150,6 +164,10 @@ fn can_pair(first: Lid, first_turn: Int, second: Lid, second_turn: Int, word: [V
   true
 }
 
+// `Lid.notch` goes by the lid's own turn, so trying another with it would mean a copy of the lid
+// for every notch that's read.
 fn notch_at(lid: Lid, turn: Int, blurp: Int, band: Band) -> Int {
+  claim result == Lid { ..lid, turn }.notch(blurp, band)
+
   lid.sectors[(blurp - turn).floor_mod(lid.sectors.size)][band]
 }

@@ -18,7 +18,7 @@ fn read_lids(rows: [Str]) -> List<Lid> {
 }
 
 fn fitting_turns(lid: Lid, word: Word) -> List<Int> {
-  List.filled_by(word.size, turn => turn).filter(turn => can_fit(lid, turn, word))
+  List.filled_by(word.size, turn => turn).filter(turn => check_fits_alone(lid, turn, word))
 }
 
 test "lids that each fit twice, with one answer and a dead end, are a tangle" {
@@ -30,10 +30,10 @@ test "lids that each fit twice, with one answer and a dead end, are a tangle" {
 
   expect checked_tangle(hooray, lids, unturned) is not none
   expect lids.map(lid => fitting_turns(lid, hooray)) == [[0, 1], [0, 1], [0, 3]]
-  expect can_mislead(hooray, lids, unturned, 0, 1)
-  expect not can_mislead(hooray, lids, unturned, each(0, 1), 2)
+  expect check_is_dead_end(hooray, lids, unturned, 0, 1)
+  expect not check_is_dead_end(hooray, lids, unturned, each(0, 1), 2)
   (first_turn, second_turn) = (each(0..4), each(0..4))
-  expect can_pair(lids[0], first_turn, lids[1], second_turn, hooray)
+  expect check_fit_together(lids[0], first_turn, lids[1], second_turn, hooray)
     == (first_turn <= 1 and second_turn == 0)
 }
 
@@ -45,7 +45,7 @@ test "lids with no dead end are no tangle" {
   ])
 
   cut = Puzzle.checked(hooray, lids, unturned) else panic("the lids are unfair")
-  expect cut.has_one_answer() and lids.all(lid => has_two_fits(lid, hooray))
+  expect cut.has_one_answer() and lids.all(lid => check_fits_twice(lid, hooray))
   expect not has_dead_end(hooray, lids, unturned)
   expect checked_tangle(hooray, lids, unturned) is none
 }
@@ -58,7 +58,7 @@ test "tangled lids are refused if leaving one off can't be told from the target"
   ])
 
   expect says(lids, hooray) and not is_plainly_wrong([lids[0], lids[2]], hooray)
-  expect lids.all(lid => has_two_fits(lid, hooray)) and has_dead_end(hooray, lids, unturned)
+  expect lids.all(lid => check_fits_twice(lid, hooray)) and has_dead_end(hooray, lids, unturned)
   expect checked_tangle(hooray, lids, unturned) is none
 }
 
@@ -70,7 +70,7 @@ test "lesson 9's lids are no tangle, since each fits at just one turn" {
 
 test "a word that repeats itself has two answers, so its lids are no tangle" {
   cut = puzzle_for(Recipe { word: [:ee, :oh, :ee, :oh], needed: 3, spares: 0, seed: 1 })
-  expect cut.lids.all(lid => has_two_fits(lid, cut.word))
+  expect cut.lids.all(lid => check_fits_twice(lid, cut.word))
   expect has_dead_end(cut.word, cut.lids, cut.solution)
   expect checked_tangle(cut.word, cut.lids, cut.solution) is none
 }
