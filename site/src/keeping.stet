@@ -4,6 +4,7 @@
 import json
 import ./board { Board }
 import ./challenges { Challenge }
+import ./entries
 import ./medals { Medal }
 import ./stacks { Stack, is_half_finished, stack_of }
 
@@ -23,9 +24,7 @@ fn key_for(challenge: Challenge) -> Text {
   }
 }
 
-pub fn recall(challenge: Challenge) -> Stack? {
-  json.try_decode<Stack>(try Storage.get(:local, key_for(challenge)))
-}
+pub fn recall(challenge: Challenge) -> Stack? { entries.read(key_for(challenge))?.stack }
 
 pub fn keep(challenge: Challenge, board: Board, medal: Medal) {
   // Whatever has been saved, a move can't touch the stars, the switches or another lesson's stack.
@@ -55,12 +54,12 @@ fn age_all_but(moved: Str) {
   latest = json.try_decode<List<Text>>(Storage.get(:local, latest_key) else "") else []
   for key in kept {
     if key == moved { continue }
-    text = Storage.get(:local, key) else continue
-    if json.try_decode<Stack>(text) is some(stack)
+    entry = entries.read(key) else continue
+    if entry.stack is some(stack)
         and stack.placed_by(latest, key, kept).after_move_in(moved, kept) is some(aged) {
-      _ = Storage.set_if_unchanged(:local, key, text, json.encode(aged))
+      entry.write_back(aged)
     } else {
-      _ = Storage.set(:local, key, none)
+      entries.remove(key)
     }
   }
 
@@ -69,11 +68,10 @@ fn age_all_but(moved: Str) {
 
 // Seeing the curves is no move, so the stack that's kept stays, even if it's another tab's.
 pub fn note_curves(challenge: Challenge) {
-  key = key_for(challenge)
-  text = Storage.get(:local, key) else return
-  stack = json.try_decode<Stack>(text) else return
-  if stack.medal != :by_ear { return }
-  _ = Storage.set_if_unchanged(:local, key, text, json.encode(Stack { ..stack, medal: :unaided }))
+  entry = entries.read(key_for(challenge)) else return
+  stack = entry.stack else return
+  medal = stack.medal.after_curves()
+  if medal != stack.medal { entry.write_back(Stack { ..stack, medal }) }
 }
 
-pub fn forget(challenge: Challenge) { _ = Storage.set(:local, key_for(challenge), none) }
+pub fn forget(challenge: Challenge) { entries.remove(key_for(challenge)) }

@@ -72,6 +72,13 @@ pub fn Help.medal(self) -> Medal {
   if @had_hint { :hinted } else if @had_curves { :unaided } else { :by_ear }
 }
 
+// What a kept stack that could have earned this medal can earn once its curves have been seen.
+pub fn Medal.after_curves(self) -> Medal {
+  claim result.stars() == min(@stars(), 2)
+
+  Help.resumed(self, true).medal()
+}
+
 // A medal is kept under its lesson's name, so that lessons can be added or reordered.
 pub data Progress { medals: Map<Text, Medal> = Map() }
 
