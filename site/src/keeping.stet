@@ -6,12 +6,11 @@ import ./board { Board }
 import ./challenges { Challenge }
 import ./entries
 import ./medals { Medal }
+import ./old_list
+import ./pushing_out
 import ./stacks { Stack, is_half_finished, stack_of }
 
 const made_up_prefix = "stack/made-up/"
-
-// An older page listed the made-up puzzles' stacks here, from the one that was last moved in.
-const latest_key = "stack/latest"
 
 // A lesson goes by its name, as its medal does, so that lessons can be added or reordered.
 fn key_for(challenge: Challenge) -> Text {
@@ -40,10 +39,10 @@ pub fn keep(challenge: Challenge, board: Board, medal: Medal) {
 
   // An older stack would come back as if it were the one that was left.
   if not is_kept { return forget(challenge) }
-  if challenge is :custom(_) { age_all_but(key_for(challenge)) }
+  if challenge is :custom(_) { count_move_in(key_for(challenge)) }
 }
 
-fn age_all_but(moved: Str) {
+fn count_move_in(moved: Str) {
   // Another puzzle's stack is written back with the lids and the stars that it had.
   claim before Storage.set_if_unchanged(_, _, text, written) {
     json.try_decode<Stack>(text else "") is some(stack)
@@ -51,19 +50,11 @@ fn age_all_but(moved: Str) {
   }
 
   kept = Storage.keys(:local).filter(key => key.starts_with(made_up_prefix))
-  latest = json.try_decode<List<Text>>(Storage.get(:local, latest_key) else "") else []
-  for key in kept {
-    if key == moved { continue }
-    entry = entries.read(key) else continue
-    if entry.stack is some(stack)
-        and stack.placed_by(latest, key, kept).after_move_in(moved, kept) is some(aged) {
-      entry.write_back(aged)
-    } else {
-      entries.remove(key)
-    }
-  }
-
-  _ = Storage.set(:local, latest_key, none)
+  var others = kept.filter(key => key != moved).filter_map(key => entries.read(key))
+  old_list.fill_in_counts(edit others, kept)
+  prove every entry in others { entry.key.starts_with("stack/made-up/") }
+  pushing_out.age(others, moved, kept)
+  old_list.remove()
 }
 
 // Seeing the curves is no move, so the stack that's kept stays, even if it's another tab's.

@@ -5,7 +5,7 @@ import test_tabs { BrowserTab, open_tab }
 import ./board { Board }
 import ./challenges { Challenge, read_code }
 import ./cutting { puzzle_for }
-import ./keeping { forget, keep, recall }
+import ./keeping { forget, keep, note_curves, recall }
 import ./reading { has_note, on_pot }
 import ./stacks { start_from }
 
@@ -190,6 +190,16 @@ test "stacks that an older page saved go in the order of its list"
   expect survivors_of_moves_in([]).size == 10
   expect survivors_of_moves_in([16, 1, 2, 1, 3]) == [10, 11, 12, 15, 16, 18, 19]
   expect Storage.get(:local, "stack/latest") is none
+}
+
+test "one of them keeps its place in that list when its curves are seen before any move"
+    with Storage = page.FakeStorage.new() {
+  store_older_pages_stacks(list_of([19, 18, 17, 16, 15, 14, 13, 12, 11, 10]))
+  text = Storage.get(:local, stack_key(10)) else panic("it was just stored")
+  _ = Storage.set(:local, stack_key(10), text.replace("unaided", "by_ear"))
+  note_curves(made_up(10))
+  expect recall(made_up(10))?.medal == :unaided
+  expect survivors_of_moves_in([1]) == [11, 12, 13, 14, 15, 16, 17, 18, 19]
 }
 
 test "if that list is lost, each of them stays until ten others have been moved in"

@@ -5,8 +5,6 @@ import ./lids { Sector }
 import ./medals { Help, Medal }
 import ./puzzle { Puzzle }
 
-pub const most_made_up = 10
-
 // `turn` leaves out whole laps.
 pub data Place { is_on_pot: Bool, turn: Int }
 
@@ -18,12 +16,14 @@ pub data Stack {
   order: List<Int>,
   medal: Medal,
 
-  // In a made-up puzzle's stack, the keys of the others that have been moved in since. Each stack
-  // has its own count, so that no damage elsewhere can age it. It's none if an older page saved it.
+  // This is the count that pushing_out.stet goes by. It's optional only for old_list.stet's sake.
   moved_since: List<Text>? = none,
 }
 
 pub Stack is Json { is_saved = true }
+
+// The keys of the other made-up puzzles that have been moved in since this one was.
+pub fn Stack.counted(self) -> List<Text> { @moved_since else [] }
 
 // How a puzzle stands before the first move of a visit.
 pub data Start { board: Board, help: Help }
@@ -121,43 +121,6 @@ pub fn is_half_finished(board: Board) -> Bool {
 
   dealt = Board(board.puzzle)
   not board.is_solved() and (board.order != dealt.order or places_on(board) != places_on(dealt))
-}
-
-// A made-up puzzle's stack after a move in another, or none if that pushes it out. `kept` has the
-// keys of those that have stacks, since the rest take up no place.
-pub fn Stack.after_move_in(self, moved: Str, kept: [Text]) -> Stack? {
-  spec before = @moved_since else []
-
-  // It goes when this is the tenth puzzle with a stack to be moved in since, and only then.
-  claim (result is none) == (before.count(key => key != moved and kept.has(key)) >= 9)
-
-  // Whatever else is kept, a stack is safe until it has seen nine others.
-  claim if before.size < 9 { result is not none }
-
-  // One that stays has the same lids and stars, and counts just the puzzles that it should.
-  claim if result is some(stack) {
-    Stack { ..stack, moved_since: @moved_since } == self
-      and stack.moved_since is some(after)
-      and every key: Text {
-        after.has(key) == (key == moved or (before.has(key) and kept.has(key)))
-      }
-  }
-
-  var since = (@moved_since else []).filter(key => key != moved and kept.has(key))
-  since.push(moved)
-  if since.size < most_made_up { Stack { ..self, moved_since: since } } else { none }
-}
-
-// An older page had one list of the stacks' keys, from the latest. This gives a stack that it saved
-// the ones that are clearly ahead of it there, so a list that's been lost keeps a stack longer.
-pub fn Stack.placed_by(self, latest: [Text], key: Str, kept: [Text]) -> Stack {
-  claim if @moved_since is not none { result == self }
-  claim Stack { ..result, moved_since: @moved_since } == self
-
-  if @moved_since is not none { return self }
-  place = latest.find(key) else 0
-  ahead = kept.filter(other => latest[..place].has(other) and not latest[place..].has(other))
-  Stack { ..self, moved_since: ahead }
 }
 
 fn places_on(board: Board) -> List<Place> {
