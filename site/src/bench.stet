@@ -1,5 +1,6 @@
 // The side of the page where the work is done.
 import icons { Icon }
+import ./address
 import ./charts { Charts }
 import ./guide { Primer }
 import ./heading { Heading }
@@ -14,12 +15,12 @@ pub view Bench() {
     class.roomy={play.game.positions.size <= 3}
     class.crowded={play.game.positions.size >= 5}
   >
-    if play.has_bad_link {
+    if address.has_bad_link {
       <p class="alert warning" role="alert">
         "That link isn't one of the mud's puzzles, so here's a lesson."
       </p>
     }
-    if play.has_no_tangle {
+    if address.has_no_tangle {
       <p class="alert warning" role="alert">
         "No tangle was found for that link's vowels, so here's a lesson. To find one, try other vowels in “Your own word”."
       </p>

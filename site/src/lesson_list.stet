@@ -1,4 +1,5 @@
 import ./challenges { Challenge }
+import ./course
 import ./lessons { Lesson }
 import ./medals { Medal }
 import ./play
@@ -24,7 +25,7 @@ view Lessons(are_tangles: Bool, on.choose) {
             "Lesson {lesson.number()} · {(lesson.needed + lesson.spares).with_noun("lid", "lids")}"
           </small>
           <b>{spell(lesson.word, " ")}</b>
-          if play.progress.medal(lesson) is some(medal) {
+          if course.progress.medal(lesson) is some(medal) {
             <span class="result"><Stars medal={medal}/>" " <q>{lesson.phrase}</q></span>
           } else {
             <span class="muted">"Not yet said"</span>

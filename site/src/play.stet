@@ -1,51 +1,26 @@
 // The puzzle that's being played, and the moves that the player can make.
 import browser
-import router
 import storage
-import ./challenges { Challenge, read_code }
-import ./cutter { cut_puzzle }
+import ./address
+import ./course
 import ./history { History }
 import ./keeping
-import ./lessons { Lesson }
-import ./medals { Medal, Progress }
+import ./medals { Medal }
 import ./puzzle { Puzzle }
 import ./spinning
 import ./stacks { Start, is_half_finished, start_from }
 import ./voice
 import ./vowels
 
-live saved_progress = storage.slot("progress", Progress {})
 live saved_curves = storage.slot("curves", true)
-pub live progress = @saved_progress.value
 
-// This is the lesson to play when the address names no puzzle. It's chosen as the page opens, so
-// that it doesn't move on at the moment that it's solved.
-var home = choose_home()
-
-live code = router.query("puzzle")
-live linked = read_code(@code else "")
-pub live has_bad_link = @code is not none and @linked is none
-
-// Only cutting a link's tangle shows whether there is one.
-live asks_for_tangle = @linked?.recipe().is_tangle == true
-
-live linked_tangle = if @asks_for_tangle and @linked is some(linked) {
-  cut_puzzle(linked.recipe())
-} else {
-  none
-}
-
-pub live has_no_tangle = @asks_for_tangle and @linked_tangle is none
-
-live wanted: Challenge = if @has_no_tangle { :lesson(@home) } else { @linked else :lesson(@home) }
-
-pub var challenge = @wanted
+pub var challenge = address.wanted
 
 // This goes up whenever a puzzle opens, even if it's the one that was already there.
 pub var visit = 0
 
 // The history and the help get their first values from this one reading of what was kept.
-var first_start = open(cut_wanted())
+var first_start = open(address.cut_wanted())
 var history = History(@first_start.board)
 pub live game = @history.board
 pub live can_undo = @history.can_undo()
@@ -66,19 +41,19 @@ pub live attempt = @game.attempt()
 pub live is_solved = @game.is_solved()
 
 task follow_address {
-  restart on @wanted
+  restart on address.wanted
 
-  if @wanted != @challenge { arrive() }
+  if address.wanted != @challenge { arrive() }
 }
 
 // Back and Forward can lead to the puzzle that's already here, whose stack may have changed since.
-task follow_history {
+task follow_back_and_forward {
   window.on_popstate(_ => arrive())
 
   // The browser has woken a page that was left, and its vars are all as they were then.
   window.on_pageshow(event => {
     if not event.persisted { return }
-    @home = choose_home()
+    address.choose_home_again()
     arrive()
   })
 }
@@ -98,20 +73,14 @@ task keep_cost_of_curves {
   keeping.note_curves(@challenge)
 }
 
-fn choose_home() -> Lesson { @progress.first_unsolved() else Lesson.why }
-
-fn cut_wanted() -> Puzzle {
-  @linked_tangle else cut_puzzle(@wanted.recipe()) else panic("no fair puzzle was found")
-}
-
 fn open(puzzle: Puzzle) -> Start {
-  start_from(keeping.recall(@wanted), puzzle, @saved_curves.value)
+  start_from(keeping.recall(address.wanted), puzzle, @saved_curves.value)
 }
 
 fn arrive() {
-  is_another = @wanted != @challenge
-  begin(open(if is_another { cut_wanted() } else { @game.puzzle }))
-  @challenge = @wanted
+  is_another = address.wanted != @challenge
+  begin(open(if is_another { address.cut_wanted() } else { @game.puzzle }))
+  @challenge = address.wanted
   @visit += 1
   if is_another { Window.scroll("html", 0, 0) }
 }
@@ -186,7 +155,7 @@ fn note_move() {
   medal = @help.medal()
   @earned = medal
   :lesson(lesson) = @challenge else return
-  @saved_progress.change(it => it.award(lesson, medal))
+  course.award(lesson, medal)
 }
 
 pub fn toggle_curves() { @saved_curves.set(not @shows_curves) }
