@@ -13,8 +13,8 @@ claim never uses Speaker.play except [voice.play_part]
 
 view Page() {
   <main class="app dark" on.keydown={keys.press(event)}>
-    <Scene key={play.visit}/>
-    <Bench key={play.visit}/>
+    <Scene key={play.openings}/>
+    <Bench key={play.openings}/>
     <toasts.ToastList/>
   </main>
 }

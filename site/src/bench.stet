@@ -54,7 +54,7 @@ view Toolbar() {
       <button class="ghost" on.click={play.start_again()}>
         <Icon name={icons.skip_back}/>"Start again"
       </button>
-      <button class="ghost" disabled={play.is_solved} on.click={play.hint()}>
+      <button class="ghost" disabled={play.is_solved} on.click={play.make(:hint)}>
         <Icon name={icons.lightbulb}/>"Hint"
       </button>
     </div>

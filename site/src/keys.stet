@@ -34,7 +34,7 @@ pub fn press(event: KeyEvent) {
     :hear_mud => play.say_attempt()
     :undo => play.undo()
     :start_again => play.start_again()
-    :turn(id) => play.turn(id, 1)
-    :toggle(id) => play.toggle(id)
+    :turn(id) => play.make(:turn(id, 1))
+    :toggle(id) => play.make(:toggle(id))
   }
 }

@@ -17,7 +17,7 @@ pub view Rack() {
     @lists,
     id => id,
     id => glaze_of(id).title,
-    on.move: play.move(value.id, value.to.list == pot_list, value.before),
+    on.move: play.make(:place(value.id, value.to.list == pot_list, value.before)),
   )
 
   <section class="rack on-pot">
@@ -46,7 +46,12 @@ view LidRow(id: Int) {
 
   <div class="ledger lid lid-{@glaze.name}" style.color={@glaze.color}>
     <div class="controls">
-      <svg class="dial" viewBox="-102 -102 204 204" role="presentation" on.click={play.turn(id, 1)}>
+      <svg
+        class="dial"
+        viewBox="-102 -102 204 204"
+        role="presentation"
+        on.click={play.make(:turn(id, 1))}
+      >
         <Wheel lid={@lid} clicks={@lid.turn}/>
       </svg>
       <b>{@glaze.title}</b>
@@ -54,14 +59,14 @@ view LidRow(id: Int) {
         <button
           class="icon small"
           aria-label="Turn {@glaze.title} left"
-          on.click={play.turn(id, -1)}
+          on.click={play.make(:turn(id, -1))}
         >
           <Icon name={icons.rotate_ccw}/>
         </button>
         <button
           class="icon small"
           aria-label="Turn {@glaze.title} right"
-          on.click={play.turn(id, 1)}
+          on.click={play.make(:turn(id, 1))}
         >
           <Icon name={icons.rotate_cw}/>
         </button>
@@ -81,7 +86,7 @@ view LidRow(id: Int) {
 
 // The row is drawn afresh in the other list, so the focus has to be sent after it.
 fn toggle(id: Int) {
-  play.toggle(id)
+  play.make(:toggle(id))
   Window.focus("toggle-{id}")
 }
 

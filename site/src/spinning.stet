@@ -39,7 +39,9 @@ pub fn follow(event: PointerEvent) {
     clicks: held.clicks + clicks,
   }
 
-  play.turn(held.lid, clicks, is_same_move: held.clicks != 0)
+  play.make(
+    if held.clicks == 0 { :turn(held.lid, clicks) } else { :turn_further(held.lid, clicks) }
+  )
 }
 
 fn let_go(pointer: Int) { _ = @grips.swap_remove(pointer) }
