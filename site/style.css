@@ -12,13 +12,6 @@
   --short: #f5bd5f;
   --over: #ff8585;
 
-  /* The lids' controls take this much room, to the left of the columns for the blurps. Besides the
-     dial, they're two arrows, Stack, and 52px for the handle and the gaps. */
-  --gutter: calc(var(--dial-size) + var(--beside-dial));
-  --beside-dial: calc(2 * var(--arrow-width) + var(--toggle-width) + 52px);
-  --arrow-width: 26px;
-  --toggle-width: 3.5rem;
-  --dial-size: 56px;
   --blurp-margin: 4px;
   --chart-height: clamp(80px, 15vh, 170px);
 }
@@ -32,7 +25,8 @@ body, .app { background: var(--night); }
   .app { grid-template-columns: minmax(0, 1fr); }
 }
 
-/* The charts and every lid share these columns, so that a band can be added up by looking down. */
+/* The charts and every lid share these columns, so that a band can be added up by looking down.
+   src/rack.css works out the gutter, since it's the room that a lid's controls take. */
 .ledger { display: grid; grid-template-columns: var(--gutter) minmax(0, 1fr); }
 .blurps { display: grid; grid-auto-flow: column; grid-auto-columns: minmax(0, 1fr); }
 .blurps > * { margin-inline: var(--blurp-margin); }
@@ -46,12 +40,8 @@ body, .app { background: var(--night); }
   white-space: nowrap;
 }
 
-@media (pointer: coarse) {
-  :root { --arrow-width: 36px; }
-}
-
 @media (width < 700px) {
-  :root { --arrow-width: 42px; --dial-size: 44px; --chart-height: 80px; --blurp-margin: 2px; }
+  :root { --chart-height: 80px; --blurp-margin: 2px; }
   .ledger { grid-template-columns: minmax(0, 1fr); gap: 6px; }
 }
 
