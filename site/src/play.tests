@@ -1,6 +1,6 @@
 import test_tabs { css, open_tab, role, wait }
 import ./playing { choose_lesson, click_each, open_puzzle, solve }
-import ./reading { kicker, on_pot, on_shelf }
+import ./reading { kicker, notches, on_pot, on_shelf, to_cut }
 
 with test_tabs
 
@@ -22,6 +22,19 @@ test "the first lesson is solved by stacking its lid and turning it, and leads t
   expect tab.count(css(".victory")) == 0 and tab.count(css(".speech")) == 0
   tab.back()
   expect on_shelf(tab) == ["Copper"]
+}
+
+test "README.md's example runs as shown" {
+  tab = open_tab("/?puzzle=2")
+  tab.click("Hear the target")
+  expect tab.texts(css(".from-frog")) == ["oo"] and to_cut(tab) == ["·3256666", "·4666411"]
+  expect notches(tab, "copper") == ["00004443", "00612410"]
+  expect notches(tab, "cobalt") == ["04054001", "03252223"]
+  tab.click("Stack Copper")
+  expect to_cut(tab) == ["·3252223", "·4·54··1"]
+  click_each(tab, ["Turn Cobalt right", "Stack Cobalt"])
+  wait(1700ms)
+  expect tab.texts(css(".from-mud")) == ["Whee!"] and tab.texts(css(".victory .stars")) == ["★★☆"]
 }
 
 test "a spare lid on top of the solution spoils it" {

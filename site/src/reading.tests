@@ -19,6 +19,12 @@ pub fn verdicts(tab: BrowserTab) -> List<Text> { tab.texts(css(".verdict small")
 
 // The notches that a lid shows under each blurp.
 pub fn notches(tab: BrowserTab, glaze: Str) -> List<Text> {
-  digits = tab.texts(css(".lid-{glaze} .digits span"))
+  by_blurp(tab.texts(css(".lid-{glaze} .digits span")))
+}
+
+// The numbers under each blurp's chart.
+pub fn to_cut(tab: BrowserTab) -> List<Text> { by_blurp(tab.texts(css(".to-cut span"))) }
+
+fn by_blurp(digits: [Text]) -> List<Text> {
   List.filled_by(digits.size / 8, i => digits[i * 8..i * 8 + 8].join(""))
 }
